@@ -1,0 +1,3 @@
+# doubles
+
+Typed stubs, spies and mocks for Stet tests, held as plain values.
