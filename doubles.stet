@@ -3,14 +3,18 @@
 
 pub module
 
-import ./rule { Tally }
+import ./count { count_for }
+import ./rule { Kind, Tally }
 import ./script { Script }
 
 pub type Id = rule.Id
+pub type Times = count.Times
 pub type Ending = script.Ending
+pub type Refusal = rule.Refusal
+pub type Obstacle = rule.Obstacle
 
-// What became of a call.
-pub type Outcome<Reply: Owned> = scripted(Id, Reply) | unexpected
+// What became of a call. An unexpected one has no refusals if no pattern matched it.
+pub type Outcome<Reply: Owned> = scripted(Id, Reply) | unexpected(List<Refusal>)
 
 pub data Entry<Call: Owned, Reply: Owned> { call: Call, outcome: Outcome<Reply> }
 
@@ -18,7 +22,7 @@ pub data Entry<Call: Owned, Reply: Owned> { call: Call, outcome: Outcome<Reply> 
 pub fn Entry.expectation(self) -> Id? {
   match @outcome {
     :scripted(id, _) => id
-    :unexpected => none
+    :unexpected(_) => none
   }
 }
 
@@ -30,12 +34,13 @@ UnexpectedCall is Shown {
 }
 
 // A mistake in setting a mock up. The mock is left as it was.
-pub type SetupError = no_replies
+pub type SetupError = no_replies | impossible_count
 
 SetupError is Shown {
   fn text(self) -> Text {
     match self {
       :no_replies => "the script has no reply to give"
+      :impossible_count => "the least number of calls is more than the most"
     }
   }
 }
@@ -56,16 +61,45 @@ Mock is Equal
 
 pub fn Mock.new() -> Mock<Call, Reply, Pattern> { Mock { expectations: [], tallies: [], log: [] } }
 
-// Answers any number of matching calls from a script.
+// Answers any number of matching calls from a script, unless something stricter matches them too.
 pub fn Mock.stub(
   edit self,
   take pattern: Pattern,
   take replies: List<Reply>,
   ending: Ending = :repeat_last,
 ) -> ignorable Id fails SetupError {
-  if replies.is_empty() { fail :no_replies }
-  @expectations.push(Expectation { pattern, script: Script { replies, ending } })
-  @tallies.push(Tally {})
+  @add(:stub, pattern, Script { replies, ending }, :any_number)
+}
+
+// Expects matching calls, and answers them from a script. By default it wants one for each reply.
+pub fn Mock.expect_calls(
+  edit self,
+  take pattern: Pattern,
+  take replies: List<Reply>,
+  times: Times = :whole_script,
+  ending: Ending = :repeat_last,
+) -> ignorable Id fails SetupError {
+  @add(:expected, pattern, Script { replies, ending }, times)
+}
+
+// Makes every matching call unexpected from now on, whatever else matches it.
+pub fn Mock.forbid(edit self, take pattern: Pattern) -> ignorable Id {
+  no_script = Script<Reply> { replies: [], ending: :repeat_last }
+  @add(:forbidden, pattern, no_script, :exactly(0)) catch _ { panic("no call needs no reply") }
+}
+
+fn Mock.add(
+  edit self,
+  kind: Kind,
+  take pattern: Pattern,
+  take answers: Script<Reply>,
+  times: Times,
+) -> Id fails SetupError {
+  wanted = count_for(times, answers.replies.size) else fail :impossible_count
+  if answers.replies.is_empty() and wanted.most != 0 { fail :no_replies }
+
+  @expectations.push(Expectation { pattern, script: answers })
+  @tallies.push(Tally { kind, count: wanted })
   Id { index: @tallies.size - 1 }
 }
 
@@ -74,17 +108,39 @@ pub fn Mock.stub(
 pub fn Mock.call(edit self, take call: Call, matches: fn(Pattern, Call) -> Bool) -> Reply
     fails UnexpectedCall {
   matched = @expectations.map(expectation => matches(expectation.pattern, call))
-  id = rule.choose(matched) else {
-    explanation = "call {@log.size + 1}, {call}, was unexpected"
-    @log.push(Entry { call, outcome: :unexpected })
-    fail UnexpectedCall { explanation }
+  id = match rule.decide(@tallies, matched) {
+    :assign(id) => id
+    :refuse(refusals) => {
+      explanation = "call {@log.size + 1}, {call}, was unexpected"
+      @log.push(Entry { call, outcome: :unexpected(refusals) })
+      fail UnexpectedCall { explanation }
+    }
   }
 
   edit tally = @tallies[id.index]
-  reply = @expectations[id.index].script.reply(tally.calls) else panic("a stub has a reply")
+  reply = @expectations[id.index].script.reply(tally.calls)
+    else panic("an expectation that can take a call has a reply")
   tally.calls += 1
   @log.push(Entry { call, outcome: :scripted(id, reply) })
   reply
+}
+
+// A reason that verification fails. An unexpected call is given by its index in the log.
+pub type Problem = unexpected_call(Size) | too_few_calls(Id)
+
+// Everything that's wrong so far: the unexpected calls, and then the expectations that are short
+// of calls. A call that was one too many is among the first.
+pub fn Mock.problems(self) -> List<Problem> {
+  var problems = List<Problem>()
+  for index, entry in @log {
+    if entry.outcome is :unexpected(_) { problems.push(:unexpected_call(index)) }
+  }
+
+  for index, tally in @tallies {
+    if not tally.is_met() { problems.push(:too_few_calls(Id { index })) }
+  }
+
+  problems
 }
 
 // Every call so far, expected or not, oldest first.

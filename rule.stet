@@ -1,6 +1,8 @@
 // The rule that assigns a call to an expectation. It sees only which patterns matched, so it's the
 // same code whatever the test's types are.
 
+import ./count { Count }
+
 // Names an expectation by its position in its mock, so use it only with that mock or a copy of it.
 pub data Id { index: Size }
 
@@ -8,8 +10,57 @@ Id is Shown {
   fn text(self) -> Text { "#{@index + 1}" }
 }
 
-// What the rule knows about an expectation.
-pub data Tally { calls: Size = 0 }
+// Of the expectations that match a call, only those of the strictest kind are considered. Otherwise
+// a broad stub would hide a call that's forbidden, or one too many.
+pub table Kind | strictness: Int {
+  stub         | 1
+  expected     | 2
+  forbidden    | 3
+}
 
-// Returns the expectation that takes a call, given whether each one's pattern matches it.
-pub fn choose(matched: [Bool]) -> Id? { Id { index: try matched.find(true) } }
+// What the rule knows about an expectation.
+pub data Tally { kind: Kind, count: Count, calls: Size = 0 }
+
+pub fn Tally.is_met(self) -> Bool { @calls >= @count.least }
+
+fn Tally.is_full(self) -> Bool { @count.most is some(most) and @calls >= most }
+
+// Why an expectation didn't take a call that it matched.
+pub type Obstacle = forbidden | full
+
+pub data Refusal { expectation: Id, obstacle: Obstacle }
+
+// If a call is refused and there are no refusals, no pattern matched it.
+pub type Decision = assign(Id) | refuse(List<Refusal>)
+
+// Decides which expectation takes a call, given whether each one's pattern matches it.
+pub fn decide(tallies: [Tally], matched: [Bool]) -> Decision {
+  require matched.size == tallies.size
+
+  kind = strictest_match(tallies, matched)
+  var refusals = List<Refusal>()
+  for index, tally in tallies {
+    if not matched[index] or tally.kind != kind { continue }
+    obstacle = obstacle_to(tally) else return :assign(Id { index })
+    refusals.push(Refusal { expectation: Id { index }, obstacle })
+  }
+
+  :refuse(refusals)
+}
+
+// The strictest kind among the expectations that matched, or the least strict if none did.
+fn strictest_match(tallies: [Tally], matched: [Bool]) -> Kind {
+  require matched.size == tallies.size
+
+  var strictest = Kind.stub
+  for index, tally in tallies {
+    if matched[index] and tally.kind.strictness > strictest.strictness { strictest = tally.kind }
+  }
+
+  strictest
+}
+
+fn obstacle_to(tally: Tally) -> Obstacle? {
+  if tally.kind is :forbidden { return :forbidden }
+  if tally.is_full() { :full } else { none }
+}

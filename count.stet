@@ -1,0 +1,25 @@
+// How many calls an expectation wants.
+
+// The count that a test asks for. `whole_script` is exactly one call for each step of the script.
+pub type Times =
+  | whole_script
+  | exactly(Size)
+  | at_least(Size)
+  | at_most(Size)
+  | between(Size, Size)
+  | any_number
+
+// From `least` to `most` calls, inclusive. If `most` is none, there's no upper limit.
+pub data Count { least: Size, most: Size? }
+
+// Returns the range that `times` stands for, or none if no number of calls would fit it.
+pub fn count_for(times: Times, script_steps: Size) -> Count? {
+  match times {
+    :whole_script => Count { least: script_steps, most: script_steps }
+    :exactly(calls) => Count { least: calls, most: calls }
+    :at_least(least) => Count { least, most: none }
+    :at_most(most) => Count { least: 0, most }
+    :between(least, most) => if least <= most { Count { least, most } } else { none }
+    :any_number => Count { least: 0, most: none }
+  }
+}
