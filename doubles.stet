@@ -34,13 +34,14 @@ UnexpectedCall is Shown {
 }
 
 // A mistake in setting a mock up. The mock is left as it was.
-pub type SetupError = no_replies | impossible_count
+pub type SetupError = no_replies | impossible_count | unknown_expectation(Id)
 
 SetupError is Shown {
   fn text(self) -> Text {
     match self {
       :no_replies => "the script has no reply to give"
       :impossible_count => "the least number of calls is more than the most"
+      :unknown_expectation(id) => "this mock has no expectation {id}"
     }
   }
 }
@@ -68,24 +69,44 @@ pub fn Mock.stub(
   take replies: List<Reply>,
   ending: Ending = :repeat_last,
 ) -> ignorable Id fails SetupError {
-  @add(:stub, pattern, Script { replies, ending }, :any_number)
+  @add(:stub, pattern, Script { replies, ending }, :any_number, after: [])
 }
 
 // Expects matching calls, and answers them from a script. By default it wants one for each reply.
+// It takes no call until those that it comes `after` are met, and once it has, they take no more.
 pub fn Mock.expect_calls(
   edit self,
   take pattern: Pattern,
   take replies: List<Reply>,
   times: Times = :whole_script,
   ending: Ending = :repeat_last,
+  after: [Id] = [],
 ) -> ignorable Id fails SetupError {
-  @add(:expected, pattern, Script { replies, ending }, times)
+  @add(:expected, pattern, Script { replies, ending }, times, after)
+}
+
+// Like expect_calls, but comes after whichever expectation either of them added last, if any.
+pub fn Mock.expect_next(
+  edit self,
+  take pattern: Pattern,
+  take replies: List<Reply>,
+  times: Times = :whole_script,
+  ending: Ending = :repeat_last,
+) -> ignorable Id fails SetupError {
+  var after = List<Id>()
+  if @tallies.find_last_where(tally => tally.kind is :expected) is some(index) {
+    after.push(Id { index })
+  }
+
+  @expect_calls(pattern, replies, times, ending, after)
 }
 
 // Makes every matching call unexpected from now on, whatever else matches it.
 pub fn Mock.forbid(edit self, take pattern: Pattern) -> ignorable Id {
   no_script = Script<Reply> { replies: [], ending: :repeat_last }
-  @add(:forbidden, pattern, no_script, :exactly(0)) catch _ { panic("no call needs no reply") }
+  @add(:forbidden, pattern, no_script, :exactly(0), after: []) catch _ {
+    panic("an expectation of no calls needs no reply, and this one has no order")
+  }
 }
 
 fn Mock.add(
@@ -94,12 +115,16 @@ fn Mock.add(
   take pattern: Pattern,
   take answers: Script<Reply>,
   times: Times,
+  after: [Id],
 ) -> Id fails SetupError {
   wanted = count_for(times, answers.replies.size) else fail :impossible_count
   if answers.replies.is_empty() and wanted.most != 0 { fail :no_replies }
+  for id in after {
+    if id.index >= @tallies.size { fail :unknown_expectation(id) }
+  }
 
   @expectations.push(Expectation { pattern, script: answers })
-  @tallies.push(Tally { kind, count: wanted })
+  @tallies.push(Tally { kind, count: wanted, after })
   Id { index: @tallies.size - 1 }
 }
 
@@ -129,7 +154,7 @@ pub fn Mock.call(edit self, take call: Call, matches: fn(Pattern, Call) -> Bool)
 pub type Problem = unexpected_call(Size) | too_few_calls(Id)
 
 // Everything that's wrong so far: the unexpected calls, and then the expectations that are short
-// of calls. A call that was one too many is among the first.
+// of calls. A call that was one too many, or out of order, is among the first.
 pub fn Mock.problems(self) -> List<Problem> {
   var problems = List<Problem>()
   for index, entry in @log {

@@ -2,6 +2,7 @@
 // same code whatever the test's types are.
 
 import ./count { Count }
+import ./order
 
 // Names an expectation by its position in its mock, so use it only with that mock or a copy of it.
 pub data Id { index: Size }
@@ -19,14 +20,15 @@ pub table Kind | strictness: Int {
 }
 
 // What the rule knows about an expectation.
-pub data Tally { kind: Kind, count: Count, calls: Size = 0 }
+pub data Tally { kind: Kind, count: Count, after: List<Id>, calls: Size = 0 }
 
 pub fn Tally.is_met(self) -> Bool { @calls >= @count.least }
 
 fn Tally.is_full(self) -> Bool { @count.most is some(most) and @calls >= most }
 
-// Why an expectation didn't take a call that it matched.
-pub type Obstacle = forbidden | full
+// Why an expectation didn't take a call that it matched. A call is too early while the named
+// expectation is short of calls, and too late once the named one has taken a call.
+pub type Obstacle = forbidden | full | too_early(Id) | too_late(Id)
 
 pub data Refusal { expectation: Id, obstacle: Obstacle }
 
@@ -38,10 +40,13 @@ pub fn decide(tallies: [Tally], matched: [Bool]) -> Decision {
   require matched.size == tallies.size
 
   kind = strictest_match(tallies, matched)
+  awaited = order.awaited(tallies)
+  overtakers = order.overtakers(tallies)
   var refusals = List<Refusal>()
   for index, tally in tallies {
     if not matched[index] or tally.kind != kind { continue }
-    obstacle = obstacle_to(tally) else return :assign(Id { index })
+    obstacle =
+      obstacle_to(tally, awaited[index], overtakers[index]) else return :assign(Id { index })
     refusals.push(Refusal { expectation: Id { index }, obstacle })
   }
 
@@ -60,7 +65,10 @@ fn strictest_match(tallies: [Tally], matched: [Bool]) -> Kind {
   strictest
 }
 
-fn obstacle_to(tally: Tally) -> Obstacle? {
+fn obstacle_to(tally: Tally, awaited: Id?, overtaker: Id?) -> Obstacle? {
   if tally.kind is :forbidden { return :forbidden }
-  if tally.is_full() { :full } else { none }
+  if tally.is_full() { return :full }
+  if awaited is some(earlier) { return :too_early(earlier) }
+  if overtaker is some(later) { return :too_late(later) }
+  none
 }
