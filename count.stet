@@ -23,3 +23,15 @@ pub fn count_for(times: Times, script_steps: Size) -> Count? {
     :any_number => Count { least: 0, most: none }
   }
 }
+
+Count is Shown {
+  fn text(self) -> Text {
+    match @most {
+      none => "at least {calls_text(@least)}"
+      some(most) if most == @least => calls_text(most)
+      some(most) => "{@least} to {calls_text(most)}"
+    }
+  }
+}
+
+pub fn calls_text(calls: Size) -> Text { calls.with_noun("call", "calls") }

@@ -3,7 +3,10 @@
 
 pub module
 
-import ./count { count_for }
+part explain
+
+import ./count { calls_text, count_for }
+import ./order
 import ./rule { Kind, Tally }
 import ./script { Script }
 
@@ -31,6 +34,13 @@ pub data UnexpectedCall { explanation: Text }
 
 UnexpectedCall is Shown {
   fn text(self) -> Text { @explanation }
+}
+
+// The failure of `verify`.
+pub data NotVerified { report: Text }
+
+NotVerified is Shown {
+  fn text(self) -> Text { @report }
 }
 
 // A mistake in setting a mock up. The mock is left as it was.
@@ -136,9 +146,8 @@ pub fn Mock.call(edit self, take call: Call, matches: fn(Pattern, Call) -> Bool)
   id = match rule.decide(@tallies, matched) {
     :assign(id) => id
     :refuse(refusals) => {
-      explanation = "call {@log.size + 1}, {call}, was unexpected"
       @log.push(Entry { call, outcome: :unexpected(refusals) })
-      fail UnexpectedCall { explanation }
+      fail @failure_of_last_call()
     }
   }
 
@@ -148,6 +157,11 @@ pub fn Mock.call(edit self, take call: Call, matches: fn(Pattern, Call) -> Bool)
   tally.calls += 1
   @log.push(Entry { call, outcome: :scripted(id, reply) })
   reply
+}
+
+// Fails unless every expectation was met, in any required order, and no call was unexpected.
+pub fn Mock.verify(self) fails NotVerified {
+  if not @problems().is_empty() { fail NotVerified { report: @report() } }
 }
 
 // A reason that verification fails. An unexpected call is given by its index in the log.

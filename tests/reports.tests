@@ -1,0 +1,79 @@
+import doubles { NotVerified, Times, UnexpectedCall }
+import ./shop { Gateway, matches, send }
+
+test "a mock that's satisfied has nothing to report" {
+  var gateway = Gateway.new()
+  expect gateway.verify() succeeds
+  gateway.stub(:exactly(:refund(1)), [:ok])
+  gateway.expect_calls(:exactly(:balance), [:cents(1)])
+  send(edit gateway, [:balance])
+  expect gateway.verify() succeeds
+  expect gateway.report() == ""
+}
+
+fn report_with_no_calls(times: Times) -> Text {
+  var gateway = Gateway.new()
+  gateway.expect_calls(:anything, [:ok], times)
+  gateway.report()
+}
+
+test report_with_no_calls {
+  :whole_script  => "#1 anything wanted 1 call, and got 0\nthere were no calls"
+  :at_least(2)   => "#1 anything wanted at least 2 calls, and got 0\nthere were no calls"
+  :between(1, 3) => "#1 anything wanted 1 to 3 calls, and got 0\nthere were no calls"
+}
+
+test "a report gives the reason that each call was refused when it arrived" {
+  var gateway = Gateway.new()
+  gateway.expect_next(:charge_over(0), [:ok], times: :at_least(1))
+  gateway.expect_next(:exactly(:refund(5)), [:ok])
+  gateway.expect_next(:exactly(:refund(9)), [:busy, :ok])
+  gateway.forbid(:charge_over(100))
+  send(edit gateway, [:refund(9), :charge(5), :refund(5), :refund(5)])
+  send(edit gateway, [:charge(6), :charge(101), :balance, :refund(9)])
+
+  report = """
+    call 1, refund(9), was unexpected
+      #3 exactly(refund(9)) matched it, but had to wait for #1 charge_over(0)
+    call 4, refund(5), was unexpected
+      #2 exactly(refund(5)) matched it, but allows no more than 1 call
+    call 5, charge(6), was unexpected
+      #1 charge_over(0) matched it, but had to come before #2 exactly(refund(5))
+    call 6, charge(101), was unexpected
+      #4 charge_over(100) matched it, but is forbidden
+    call 7, balance, was unexpected
+      no pattern matched it
+    #3 exactly(refund(9)) wanted 2 calls, and got 1
+    the calls were:
+      1. refund(9) was unexpected
+      2. charge(5) went to #1
+      3. refund(5) went to #2
+      4. refund(5) was unexpected
+      5. charge(6) was unexpected
+      6. charge(101) was unexpected
+      7. balance was unexpected
+      8. refund(9) went to #3
+    """
+  expect gateway.report() == report
+  expect gateway.verify() fails NotVerified { report: given } and given == report
+}
+
+test "an unexpected call's failure says what could have come instead" {
+  var gateway = Gateway.new()
+  gateway.expect_next(:exactly(:balance), [:cents(9)])
+  gateway.expect_next(:exactly(:charge(5)), [:ok])
+  gateway.expect_next(:exactly(:refund(5)), [:ok])
+  send(edit gateway, [:balance])
+
+  said = "{gateway.call(:charge(6), matches)}" catch UnexpectedCall(failure) { "{failure}" }
+  expect said == """
+    call 2, charge(6), was unexpected
+      no pattern matched it
+      the mock is waiting for #2 exactly(charge(5))
+    """
+}
+
+test "a mistake in setting up is explained" {
+  var gateway = Gateway.new()
+  expect gateway.stub(:anything, []) fails e and "{e}" == "the script has no reply to give"
+}
