@@ -9,12 +9,16 @@ import ./count { calls_text, count_for }
 import ./order
 import ./rule { Kind, Tally }
 import ./script { Script }
+import ./spy
 
 pub type Id = rule.Id
 pub type Times = count.Times
 pub type Ending = script.Ending
 pub type Refusal = rule.Refusal
 pub type Obstacle = rule.Obstacle
+pub type Spy<Call, Reply> = spy.Spy<Call, Reply>
+pub type Recording<Call, Reply> = spy.Recording<Call, Reply>
+pub type Observed<Reply> = spy.Observed<Reply>
 
 // What became of a call. An unexpected one has no refusals if no pattern matched it.
 pub type Outcome<Reply: Owned> = scripted(Id, Reply) | unexpected(List<Refusal>)
