@@ -21,14 +21,17 @@ pub type Recording<Call, Reply> = spy.Recording<Call, Reply>
 pub type Observed<Reply> = spy.Observed<Reply>
 
 // What became of a call. An unexpected one has no refusals if no pattern matched it.
-pub type Outcome<Reply: Owned> = scripted(Id, Reply) | unexpected(List<Refusal>)
+pub type Outcome<Reply: Owned> =
+  | scripted(Id, Reply)
+  | passed_on(Id, Observed<Reply>)
+  | unexpected(List<Refusal>)
 
 pub data Entry<Call: Owned, Reply: Owned> { call: Call, outcome: Outcome<Reply> }
 
 // The expectation that took this call, or none if it was unexpected.
 pub fn Entry.expectation(self) -> Id? {
   match @outcome {
-    :scripted(id, _) => id
+    :scripted(id, _) | :passed_on(id, _) => id
     :unexpected(_) => none
   }
 }
@@ -86,8 +89,9 @@ pub fn Mock.stub(
   @add(:stub, pattern, Script { replies, ending }, :any_number, after: [])
 }
 
-// Expects matching calls, and answers them from a script. By default it wants one for each reply.
-// It takes no call until those that it comes `after` are met, and once it has, they take no more.
+// Expects matching calls, and answers them from a script. By default it wants one for each reply,
+// and one more if it passes on. It takes no call until those that it comes `after` are met, and
+// once it has taken one, they take no more.
 pub fn Mock.expect_calls(
   edit self,
   take pattern: Pattern,
@@ -131,8 +135,8 @@ fn Mock.add(
   times: Times,
   after: [Id],
 ) -> Id fails SetupError {
-  wanted = count_for(times, answers.replies.size) else fail :impossible_count
-  if answers.replies.is_empty() and wanted.most != 0 { fail :no_replies }
+  wanted = count_for(times, answers.steps()) else fail :impossible_count
+  if answers.steps() == 0 and wanted.most != 0 { fail :no_replies }
   for id in after {
     if id.index >= @tallies.size { fail :unknown_expectation(id) }
   }
@@ -146,21 +150,62 @@ fn Mock.add(
 // describes the call. A call that fails is logged too, and changes nothing else.
 pub fn Mock.call(edit self, take call: Call, matches: fn(Pattern, Call) -> Bool) -> Reply
     fails UnexpectedCall {
-  matched = @expectations.map(expectation => matches(expectation.pattern, call))
-  id = match rule.decide(@tallies, matched) {
-    :assign(id) => id
-    :refuse(refusals) => {
-      @log.push(Entry { call, outcome: :unexpected(refusals) })
-      fail @failure_of_last_call()
-    }
+  id = @admit(call, matches, has_real_function: false)
+  @answer_from_script(id, call)
+}
+
+// Like `call`, but if the script passes the call on, `real` answers it. A call that `real` fails
+// still counts, and an unexpected one never reaches it.
+pub fn Mock.call_through<Call: Owned + Copy + Shown, Reply: Owned + Copy, Pattern: Owned + Copy + Shown, E>(
+  edit self,
+  take call: Call,
+  matches: fn(Pattern, Call) -> Bool,
+  real: fn(Call) -> Reply fails E,
+) -> Reply fails UnexpectedCall | E {
+  id = @admit(call, matches, has_real_function: true)
+  if not @passes_on(id) { return @answer_from_script(id, call) }
+
+  reply = real(call) catch failure {
+    @record(Entry { call, outcome: :passed_on(id, :failed) })
+    fail failure
   }
 
-  edit tally = @tallies[id.index]
-  reply = @expectations[id.index].script.reply(tally.calls)
-    else panic("an expectation that can take a call has a reply")
-  tally.calls += 1
-  @log.push(Entry { call, outcome: :scripted(id, reply) })
+  @record(Entry { call, outcome: :passed_on(id, :returned(reply)) })
   reply
+}
+
+// Returns the expectation that's to take a call, or else logs the call as unexpected and fails.
+fn Mock.admit(
+  edit self,
+  call: Call,
+  matches: fn(Pattern, Call) -> Bool,
+  has_real_function: Bool,
+) -> Id fails UnexpectedCall {
+  matched = @expectations.map(expectation => matches(expectation.pattern, call))
+  refusals: List<Refusal> = match rule.decide(@tallies, matched) {
+    :assign(id) if has_real_function or not @passes_on(id) => return id
+    :assign(id) => [Refusal { expectation: id, obstacle: :no_real_function }]
+    :refuse(refusals) => refusals
+  }
+
+  @record(Entry { call, outcome: :unexpected(refusals) })
+  fail @failure_of_last_call()
+}
+
+fn Mock.passes_on(self, id: Id) -> Bool {
+  @expectations[id.index].script.passes_on(@tallies[id.index].calls)
+}
+
+fn Mock.answer_from_script(edit self, id: Id, take call: Call) -> Reply {
+  reply = @expectations[id.index].script.reply(@tallies[id.index].calls)
+  @record(Entry { call, outcome: :scripted(id, reply) })
+  reply
+}
+
+// The only place where the log or a count changes.
+fn Mock.record(edit self, take entry: Entry<Call, Reply>) {
+  if entry.expectation() is some(id) { @tallies[id.index].calls += 1 }
+  @log.push(entry)
 }
 
 // Fails unless every expectation was met, in any required order, and no call was unexpected.

@@ -59,6 +59,7 @@ fn Mock.explain_refusal(self, refusal: Refusal) -> Text {
     :full => "allows no more than {calls_text(@tallies[refusal.expectation.index].calls)}"
     :too_early(earlier) => "had to wait for {@label(earlier)}"
     :too_late(later) => "had to come before {@label(later)}"
+    :no_real_function => "passes it on, which takes call_through and a real function"
   }
 }
 

@@ -27,8 +27,9 @@ pub fn Tally.is_met(self) -> Bool { @calls >= @count.least }
 fn Tally.is_full(self) -> Bool { @count.most is some(most) and @calls >= most }
 
 // Why an expectation didn't take a call that it matched. A call is too early while the named
-// expectation is short of calls, and too late once the named one has taken a call.
-pub type Obstacle = forbidden | full | too_early(Id) | too_late(Id)
+// expectation is short of calls, and too late once the named one has taken a call. The last case
+// is for a script that passes the call on, when the caller gave it nothing to pass it to.
+pub type Obstacle = forbidden | full | too_early(Id) | too_late(Id) | no_real_function
 
 pub data Refusal { expectation: Id, obstacle: Obstacle }
 

@@ -1,0 +1,52 @@
+import doubles { UnexpectedCall }
+import ./shop { Call, Gateway, Reply, matches, send }
+
+data NoSuchCharge {}
+
+type Bank { cents: Int = 0 }
+
+fn Bank.handle(edit self, call: Call) -> Reply {
+  match call {
+    :charge(cents) => @cents += cents
+    :refund(_) => fail NoSuchCharge {}
+    :balance => {}
+  }
+
+  :cents(@cents)
+}
+
+fn through(edit gateway: Gateway, edit bank: Bank, call: Call) -> Reply {
+  gateway.call_through(call, matches, passed => bank.handle(passed))
+}
+
+test "a script can be busy twice, and then let one call reach the real function" {
+  var gateway = Gateway.new(), bank = Bank {}
+  gateway.expect_calls(:exactly(:charge(5)), [:busy, :busy], ending: :pass_on)
+  expect through(edit gateway, edit bank, :charge(5)) == :busy
+  expect through(edit gateway, edit bank, :charge(5)) == :busy
+  expect bank.cents == 0 and gateway.verify() fails _
+  expect through(edit gateway, edit bank, :charge(5)) == :cents(5)
+  expect gateway.verify() succeeds
+
+  expect through(edit gateway, edit bank, :charge(5)) fails UnexpectedCall { .. }
+  expect bank.cents == 5
+}
+
+test "a call that the real function fails still counts, and takes its place in the order" {
+  var gateway = Gateway.new(), bank = Bank {}
+  refund = gateway.expect_next(:exactly(:refund(5)), [], ending: :pass_on)
+  balance = gateway.expect_next(:exactly(:balance), [], ending: :pass_on)
+  expect through(edit gateway, edit bank, :refund(5)) fails NoSuchCharge {}
+  expect through(edit gateway, edit bank, :balance) == :cents(0)
+  expect gateway.log[0].outcome == :passed_on(refund, :failed)
+  expect gateway.log[1].outcome == :passed_on(balance, :returned(:cents(0)))
+  expect gateway.verify() succeeds
+}
+
+test "a call that's to be passed on is unexpected if there's no real function" {
+  var gateway = Gateway.new()
+  gateway.stub(:anything, [:busy], ending: :pass_on)
+  gateway.stub(:anything, [:ok])
+  expect send(edit gateway, [:balance, :balance]) == [:busy, none]
+  expect gateway.report().contains("#1 anything matched it, but passes it on")
+}
