@@ -1,0 +1,193 @@
+// Compares a Mock with a slow model that's written from README.md. The model keeps no counts, works
+// everything out from its log, and calls none of the package's code.
+import doubles { Ending, Id, Mock, Times }
+import random
+
+// With only three calls, patterns often overlap. A pattern is the list of calls that it matches.
+type Letter = a | b | c
+type Subject = Mock<Letter, Int, List<Letter>>
+
+fn matches(pattern: List<Letter>, call: Letter) -> Bool { pattern.has(call) }
+
+type Role = stub | expected | forbidden
+
+data Wish {
+  role: Role,
+  pattern: List<Letter>,
+  replies: List<Int> = [],
+  ending: Ending = :repeat_last,
+  times: Times = :any_number,
+  after: List<Int> = [],
+}
+
+const real_reply = -1
+
+type Model { wishes: List<Wish> = [], takers: List<Int?> = [] }
+
+fn Model.calls(self, wish: Int) -> Int { @takers.count(taker => taker == wish) }
+
+fn Model.bounds(self, index: Int) -> (Int, Int) {
+  wish = @wishes[index]
+  whole = wish.replies.size + if wish.ending is :pass_on { 1 } else { 0 }
+  match wish.times {
+    :whole_script => (whole, whole)
+    :exactly(calls) => (calls, calls)
+    :at_least(least) => (least, Int.max_value())
+    :at_most(most) => (0, most)
+    :between(least, most) => (least, most)
+    :any_number => (0, Int.max_value())
+  }
+}
+
+fn Model.precedes(self, first: Int, second: Int) -> Bool {
+  @wishes[second].after.any(earlier => earlier == first or @precedes(first, earlier))
+}
+
+fn Model.is_open(self, index: Int) -> Bool {
+  @calls(index) < @bounds(index).1 and every other in 0..@wishes.size {
+    not (@precedes(other, index) and @calls(other) < @bounds(other).0)
+      and not (@precedes(index, other) and @calls(other) > 0)
+  }
+}
+
+fn Model.matching(self, role: Role, call: Letter) -> List<Int> {
+  List
+    .filled_by(@wishes.size, index => index)
+    .filter(index => @wishes[index].role == role and @wishes[index].pattern.has(call))
+}
+
+fn Model.taker(self, call: Letter) -> Int? {
+  if not @matching(:forbidden, call).is_empty() { return none }
+  expected = @matching(:expected, call)
+  candidates = if expected.is_empty() { @matching(:stub, call) } else { expected }
+  candidates.first_where(index => @is_open(index))
+}
+
+// Returns the reply, or none if the call is unexpected.
+fn Model.call(edit self, call: Letter, has_real: Bool) -> Int? {
+  var taker = @taker(call), reply: Int? = none
+  if taker is some(index) {
+    wish = @wishes[index]
+    var script = copy wish.replies
+    while script.size <= @calls(index) {
+      match wish.ending {
+        :repeat_last => script.push(wish.replies[wish.replies.size - 1])
+        :start_over => script.extend(wish.replies)
+        :pass_on => script.push(real_reply)
+      }
+    }
+
+    reply = script[@calls(index)]
+    if reply == real_reply and not has_real {
+      taker = none
+      reply = none
+    }
+  }
+
+  @takers.push(taker)
+  reply
+}
+
+// The specification's own words, judged on the whole log, and without the matching rule.
+fn Model.should_pass(self) -> Bool {
+  if @takers.has(none) { return false }
+  takers = @takers.filter_map(taker => taker)
+  (every i in 0..@wishes.size { @bounds(i).0 <= @calls(i) <= @bounds(i).1 })
+    and every later in 0..takers.size {
+      every sooner in 0..later { not @precedes(takers[later], takers[sooner]) }
+    }
+}
+
+fn draw_wish(edit rng: random.Rng, existing: Int) -> Wish {
+  var pattern = [Letter.all[rng.below(3)]].list()
+  if rng.below(3) == 0 { pattern.push(Letter.all[rng.below(3)]) }
+  if rng.below(12) == 0 { return Wish { role: :forbidden, pattern } }
+
+  // No two replies are alike, so a reply shows which script it came from, and from where in it.
+  ending = Ending.all[rng.below(3)]
+  size = rng.below(3) + if ending is :pass_on { 0 } else { 1 }
+  replies = List.filled_by(size, position => existing * 10 + position)
+  if rng.below(5) == 0 { return Wish { role: :stub, pattern, replies, ending } }
+
+  low = rng.below(3)
+  high = low + rng.below(3)
+  choices: List<Times> = [
+    :whole_script,
+    :exactly(low),
+    :at_least(low),
+    :at_most(high),
+    :between(low, high),
+    :any_number,
+  ]
+  times = choices[rng.below(choices.size)]
+  var after = List<Int>()
+  for earlier in 0..existing {
+    if rng.below(3) == 0 { after.push(earlier) }
+  }
+
+  rng.shuffle(edit after)
+  Wish { role: :expected, pattern, replies, ending, times, after }
+}
+
+fn add_to_both(edit mock: Subject, edit model: Model, take wish: Wish) {
+  Wish { role, pattern, replies, ending, times, after } = wish
+  id = match role {
+    :stub => mock.stub(pattern, replies, ending)
+    :forbidden => mock.forbid(pattern)
+    :expected =>
+      mock.expect_calls(pattern, replies, times, ending, after.map(index => Id { index }))
+  }
+
+  expect id.index == model.wishes.size
+  model.wishes.push(wish)
+}
+
+fn call_both(edit mock: Subject, edit model: Model, call: Letter, has_real: Bool) {
+  reply: Int? = {
+    if has_real {
+      mock.call_through(call, matches, _ => real_reply)
+    } else {
+      mock.call(call, matches)
+    }
+  } catch _ {
+    none
+  }
+
+  expect reply == model.call(call, has_real)
+}
+
+fn play(seed: u64) -> Model {
+  var rng = random.new(seed), mock = Subject.new(), model = Model {}
+
+  // A run with an unexpected call can never pass, so half of the runs avoid them.
+  is_careful = rng.below(2) == 0
+  first_wishes = rng.below(7)
+  for step in 0..first_wishes + 14 {
+    call = Letter.all[rng.below(3)]
+    if step < first_wishes or rng.below(12) == 0 {
+      add_to_both(edit mock, edit model, draw_wish(edit rng, model.wishes.size))
+    } else if not is_careful or model.taker(call) is not none {
+      call_both(edit mock, edit model, call, has_real: is_careful or rng.below(2) == 0)
+    }
+
+    takers = mock.log.map(entry => entry.expectation().map(id => Int(id.index)))
+    expect takers == model.takers
+    expect (mock.verify() succeeds) == model.should_pass()
+    expect (mock.report() == "") == model.should_pass()
+  }
+
+  model
+}
+
+test "a mock agrees with the model" (seed: u64) { _ = play(seed) }
+
+test "the model's runs include plenty that pass, and plenty that don't" {
+  set_time_limit(120s)
+  var passed = 0
+  for seed in 0..500 {
+    model = play(u64(seed))
+    if model.should_pass() and model.takers.size >= 4 { passed += 1 }
+  }
+
+  expect 50 <= passed <= 450
+}
