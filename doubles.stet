@@ -73,6 +73,7 @@ pub type Mock<Call: Owned + Copy + Shown, Reply: Owned + Copy, Pattern: Owned + 
   // Every call so far, oldest first.
   pub readonly log: List<Entry<Call, Reply>>,
 }
+  claim @tallies.size == @expectations.size and order.points_backward(@tallies)
 
 // Every field is part of a mock's value, so other packages may compare two of them.
 Mock is Equal

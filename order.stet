@@ -1,20 +1,35 @@
 // Ordering between expectations. Each names those that it comes directly after, and they were all
 // added before it, so there are no cycles, and one pass over the list follows every chain.
 
+part proofs/order
+
 import ./rule { Id, Tally }
 
 // For each expectation, one that has to come before it and is still short of calls, if there's any.
 // It picks one that isn't itself waiting, since that's the call that could have been made.
 pub fn awaited(tallies: [Tally]) -> List<Id?> {
+  proved require points_backward(tallies)
+  claim result.size == tallies.size
+  claim every index, found in result { is_awaited(tallies, index, found) }
+
   var found = List<Id?>()
-  for tally in tallies {
+  for index, tally in tallies {
+    invariant found.size == index
+    invariant every done, unmet in found { is_awaited(tallies, done, unmet) }
+
     var unmet: Id? = none
-    for earlier in tally.after {
+    for at, earlier in tally.after {
+      invariant unmet is none
+      invariant every seen in tally.after[..at] {
+        found[seen.index] is none and tallies[seen.index].is_met()
+      }
+
       unmet = found[earlier.index]
       if unmet is none and not tallies[earlier.index].is_met() { unmet = earlier }
       if unmet is not none { break }
     }
 
+    prove is_awaited(tallies, index, unmet)
     found.push(unmet)
   }
 
@@ -23,11 +38,76 @@ pub fn awaited(tallies: [Tally]) -> List<Id?> {
 
 // For each expectation, one that has to come after it and has already taken a call, if there's any.
 pub fn overtakers(tallies: [Tally]) -> List<Id?> {
+  proved require points_backward(tallies)
+  claim result.size == tallies.size
+  claim every index, found in result { is_overtaker(tallies, index, found) }
+
   var found = List<Id?>.filled(tallies.size, none)
   for index, tally in reverse tallies {
+    invariant found.size == tallies.size
+    invariant are_overtakers(tallies, found)
+    invariant is_marked_from(tallies, found, index)
+
     started = if tally.calls > 0 { Id { index } } else { found[index] else continue }
-    for earlier in tally.after { found[earlier.index] = started }
+    for at, earlier in tally.after {
+      invariant found.size == tallies.size
+      invariant are_overtakers(tallies, found)
+      invariant is_marked_from(tallies, found, index + 1)
+      invariant every seen in tally.after[..at] { found[seen.index] is not none }
+
+      proof chains_join(tallies, earlier.index, index, started.index)
+      found[earlier.index] = started
+    }
+  }
+
+  prove every first in 0..tallies.size {
+    every second in 0..tallies.size {
+      if comes_before(tallies, first, second) and tallies[second].calls > 0 {
+        found[first] is not none
+      }
+    }
+  } by {
+    marks_follow_chains(tallies, found, first, second)
   }
 
   found
+}
+
+pub spec fn points_backward(tallies: [Tally]) -> Bool {
+  every index, tally in tallies {
+    every earlier in tally.after { earlier.index < index }
+  }
+}
+
+// Whether the test said that `second` comes after `first`, directly or through others.
+pub spec fn comes_before(tallies: [Tally], first: Int, second: Int) -> Bool {
+  decreases second
+  claim if result { 0 <= first < second < tallies.size }
+
+  0 <= second < tallies.size and any earlier in tallies[second].after {
+    earlier.index < second
+      and (earlier.index == first or comes_before(tallies, first, earlier.index))
+  }
+}
+
+// Whether everything that has to come before this expectation has had its calls.
+pub spec fn is_ready(tallies: [Tally], index: Int) -> Bool {
+  every earlier, tally in tallies {
+    if comes_before(tallies, earlier, index) { tally.calls >= tally.count.least }
+  }
+}
+
+// Whether something that has to come after this expectation has taken a call.
+pub spec fn is_overtaken(tallies: [Tally], index: Int) -> Bool {
+  any later, tally in tallies { comes_before(tallies, index, later) and tally.calls > 0 }
+}
+
+pub spec fn is_awaited(tallies: [Tally], index: Int, found: Id?) -> Bool {
+  id = found else return is_ready(tallies, index)
+  comes_before(tallies, id.index, index) and tallies[id.index].calls < tallies[id.index].count.least
+}
+
+pub spec fn is_overtaker(tallies: [Tally], index: Int, found: Id?) -> Bool {
+  id = found else return not is_overtaken(tallies, index)
+  comes_before(tallies, index, id.index) and tallies[id.index].calls > 0
 }

@@ -2,7 +2,7 @@
 // same code whatever the test's types are.
 
 import ./count { Count }
-import ./order
+import ./order { comes_before, is_overtaken, is_ready, points_backward }
 
 // Names an expectation by its position in its mock, so use it only with that mock or a copy of it.
 pub data Id { index: Size }
@@ -38,13 +38,19 @@ pub type Decision = assign(Id) | refuse(List<Refusal>)
 
 // Decides which expectation takes a call, given whether each one's pattern matches it.
 pub fn decide(tallies: [Tally], matched: [Bool]) -> Decision {
-  require matched.size == tallies.size
+  proved require matched.size == tallies.size and points_backward(tallies)
+  claim match result {
+    :assign(id) => is_taker(tallies, matched, id.index)
+    :refuse(_) => every index in 0..tallies.size { not may_take(tallies, matched, index) }
+  }
 
   kind = strictest_match(tallies, matched)
   awaited = order.awaited(tallies)
   overtakers = order.overtakers(tallies)
   var refusals = List<Refusal>()
   for index, tally in tallies {
+    invariant every earlier in 0..index { not may_take(tallies, matched, earlier) }
+
     if not matched[index] or tally.kind != kind { continue }
     obstacle =
       obstacle_to(tally, awaited[index], overtakers[index]) else return :assign(Id { index })
@@ -56,7 +62,12 @@ pub fn decide(tallies: [Tally], matched: [Bool]) -> Decision {
 
 // The strictest kind among the expectations that matched, or the least strict if none did.
 fn strictest_match(tallies: [Tally], matched: [Bool]) -> Kind {
-  require matched.size == tallies.size
+  proved require matched.size == tallies.size
+  claim every index, tally in tallies {
+    if matched[index] { not is_stricter(tally.kind, result) }
+  }
+
+  claim result is :stub or any index, tally in tallies { matched[index] and tally.kind == result }
 
   var strictest = Kind.stub
   for index, tally in tallies {
@@ -72,4 +83,34 @@ fn obstacle_to(tally: Tally, awaited: Id?, overtaker: Id?) -> Obstacle? {
   if awaited is some(earlier) { return :too_early(earlier) }
   if overtaker is some(later) { return :too_late(later) }
   none
+}
+
+// The rule as README.md words it, for the claims.
+
+spec fn is_stricter(one: Kind, other: Kind) -> Bool {
+  (one is :forbidden and other is not :forbidden) or (one is :expected and other is :stub)
+}
+
+pub spec fn is_open(tallies: [Tally], index: Int) -> Bool {
+  0 <= index < tallies.size
+    and tallies[index].kind is not :forbidden
+    and (if tallies[index].count.most is some(most) { tallies[index].calls < most })
+    and is_ready(tallies, index)
+    and not is_overtaken(tallies, index)
+}
+
+// Whether an expectation is open and matches, and nothing stricter matches.
+pub spec fn may_take(tallies: [Tally], matched: [Bool], index: Int) -> Bool {
+  matched.size == tallies.size
+    and is_open(tallies, index)
+    and matched[index]
+    and every other, tally in tallies {
+      if matched[other] { not is_stricter(tally.kind, tallies[index].kind) }
+    }
+}
+
+// Whether an expectation is the first that may take the call.
+pub spec fn is_taker(tallies: [Tally], matched: [Bool], index: Int) -> Bool {
+  may_take(tallies, matched, index)
+    and every earlier in 0..index { not may_take(tallies, matched, earlier) }
 }

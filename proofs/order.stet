@@ -1,0 +1,58 @@
+// Lemmas about chains of expectations.
+
+part of order
+
+spec fn are_overtakers(tallies: [Tally], found: [Id?]) -> Bool {
+  every index, later in found {
+    if later is some(id) {
+      comes_before(tallies, index, id.index) and tallies[id.index].calls > 0
+    }
+  }
+}
+
+// From `start` on, each expectation that has begun or is overtaken has marked those just before it.
+spec fn is_marked_from(tallies: [Tally], found: [Id?], start: Int) -> Bool {
+  found.size == tallies.size and every index, tally in tallies {
+    if index >= start and (tally.calls > 0 or found[index] is not none) {
+      every earlier in tally.after { earlier.index < index and found[earlier.index] is not none }
+    }
+  }
+}
+
+proof fn chains_join(tallies: [Tally], first: Int, middle: Int, last: Int) {
+  decreases last
+  claim if comes_before(tallies, first, middle) and comes_before(tallies, middle, last) {
+    comes_before(tallies, first, last)
+  }
+
+  if not comes_before(tallies, middle, last) { return }
+  prove every earlier in tallies[last].after {
+    if earlier.index < last
+        and comes_before(tallies, first, middle)
+        and comes_before(tallies, middle, earlier.index) {
+      comes_before(tallies, first, earlier.index)
+    }
+  } by {
+    if earlier.index < last { chains_join(tallies, first, middle, earlier.index) }
+  }
+}
+
+proof fn marks_follow_chains(tallies: [Tally], found: [Id?], first: Int, second: Int) {
+  require is_marked_from(tallies, found, 0)
+  decreases second
+  claim if comes_before(tallies, first, second)
+      and (tallies[second].calls > 0 or found[second] is not none) {
+    found[first] is not none
+  }
+
+  if not comes_before(tallies, first, second) { return }
+  prove every earlier in tallies[second].after {
+    if comes_before(tallies, first, earlier.index)
+        and earlier.index < second
+        and found[earlier.index] is not none {
+      found[first] is not none
+    }
+  } by {
+    if earlier.index < second { marks_follow_chains(tallies, found, first, earlier.index) }
+  }
+}
