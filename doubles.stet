@@ -6,7 +6,7 @@ pub module
 part explain
 
 import ./count { calls_text, count_for }
-import ./order
+import ./order { comes_before, is_ready, points_backward }
 import ./rule { Kind, Tally }
 import ./script { Script }
 import ./spy
@@ -73,7 +73,32 @@ pub type Mock<Call: Owned + Copy + Shown, Reply: Owned + Copy, Pattern: Owned + 
   // Every call so far, oldest first.
   pub readonly log: List<Entry<Call, Reply>>,
 }
-  claim @tallies.size == @expectations.size and order.points_backward(@tallies)
+  claim @tallies.size == @expectations.size and points_backward(@tallies)
+
+  // The counts are those of the log, so a call counts once if it's assigned, and otherwise never.
+  claim every entry in @log {
+    if entry.expectation() is some(id) { id.index < @tallies.size }
+  }
+  claim every index, tally in @tallies { tally.calls == calls_taken(@log, index) }
+
+  // No expectation gets too many calls, begins too early, or takes a call too late.
+  claim every tally in @tallies {
+    if tally.count.most is some(most) { tally.calls <= most }
+  }
+  claim every index, tally in @tallies {
+    if tally.calls > 0 { is_ready(@tallies, index) }
+  }
+  claim is_in_order(@log, @tallies)
+
+  // An expectation that can take a call has an answer for it.
+  claim every index, tally in @tallies {
+    tally.count.most == 0 or @expectations[index].script.steps() > 0
+  }
+
+  // What has been logged is never revised.
+  claim every pub method {
+    @log.size >= old @log.size and identical(@log[..old @log.size], old @log)
+  }
 
 // Every field is part of a mock's value, so other packages may compare two of them.
 Mock is Equal
@@ -144,6 +169,7 @@ fn Mock.add(
 
   @expectations.push(Expectation { pattern, script: answers })
   @tallies.push(Tally { kind, count: wanted, after })
+  proof order.order_is_kept(old @tallies, @tallies)
   Id { index: @tallies.size - 1 }
 }
 
@@ -182,6 +208,10 @@ fn Mock.admit(
   matches: fn(Pattern, Call) -> Bool,
   has_real_function: Bool,
 ) -> Id fails UnexpectedCall {
+  claim if succeeds {
+    identical(self, old self) and rule.is_open(@tallies, result.index)
+  }
+
   matched = @expectations.map(expectation => matches(expectation.pattern, call))
   refusals: List<Refusal> = match rule.decide(@tallies, matched) {
     :assign(id) if has_real_function or not @passes_on(id) => return id
@@ -198,6 +228,8 @@ fn Mock.passes_on(self, id: Id) -> Bool {
 }
 
 fn Mock.answer_from_script(edit self, id: Id, take call: Call) -> Reply {
+  proved require rule.is_open(@tallies, id.index) and not @passes_on(id)
+
   reply = @expectations[id.index].script.reply(@tallies[id.index].calls)
   @record(Entry { call, outcome: :scripted(id, reply) })
   reply
@@ -205,12 +237,17 @@ fn Mock.answer_from_script(edit self, id: Id, take call: Call) -> Reply {
 
 // The only place where the log or a count changes.
 fn Mock.record(edit self, take entry: Entry<Call, Reply>) {
+  proved require if entry.expectation() is some(id) { rule.is_open(@tallies, id.index) }
+
   if entry.expectation() is some(id) { @tallies[id.index].calls += 1 }
+  proof order.order_is_kept(old @tallies, @tallies)
   @log.push(entry)
 }
 
 // Fails unless every expectation was met, in any required order, and no call was unexpected.
 pub fn Mock.verify(self) fails NotVerified {
+  claim succeeds == @is_satisfied()
+
   if not @problems().is_empty() { fail NotVerified { report: @report() } }
 }
 
@@ -220,6 +257,8 @@ pub type Problem = unexpected_call(Size) | too_few_calls(Id)
 // Everything that's wrong so far: the unexpected calls, and then the expectations that are short
 // of calls. A call that was one too many, or out of order, is among the first.
 pub fn Mock.problems(self) -> List<Problem> {
+  claim result.is_empty() == @is_satisfied()
+
   var problems = List<Problem>()
   for index, entry in @log {
     if entry.outcome is :unexpected(_) { problems.push(:unexpected_call(index)) }
@@ -242,3 +281,32 @@ pub fn Mock.calls_to(self, id: Id) -> List<Call> {
 
 // The `matches` function for a mock whose patterns are the calls themselves.
 pub fn equal<Call: Equal>(pattern: Call, call: Call) -> Bool { pattern == call }
+
+// The claims above are written in these terms, which are never compiled.
+
+// The specification's words for when verification passes, judged on the log and not on the counts.
+pub spec fn Mock.is_satisfied(self) -> Bool {
+  (every entry in @log { entry.outcome is not :unexpected(_) })
+    and is_in_order(@log, @tallies)
+    and every index, tally in @tallies {
+      calls_taken(@log, index) >= tally.count.least
+        and if tally.count.most is some(most) { calls_taken(@log, index) <= most }
+    }
+}
+
+spec fn calls_taken<Call: Owned, Reply: Owned>(log: [Entry<Call, Reply>], index: Int) -> Int {
+  log.count(entry => entry.expectation() is some(id) and id.index == index)
+}
+
+spec fn is_in_order<Call: Owned, Reply: Owned>(
+  log: [Entry<Call, Reply>],
+  tallies: [Tally],
+) -> Bool {
+  every later in 0..log.size {
+    every sooner in 0..later {
+      if log[sooner].expectation() is some(first) and log[later].expectation() is some(second) {
+        not comes_before(tallies, second.index, first.index)
+      }
+    }
+  }
+}

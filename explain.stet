@@ -5,6 +5,8 @@ part of doubles
 // Explains each problem, and then lists the calls. It's empty exactly when verification passes, and
 // `expect mock.report() == ""` is the way to have a failing test print all of it.
 pub fn Mock.report(self) -> Text {
+  claim result.is_empty() == @is_satisfied()
+
   problems = @problems()
   if problems.is_empty() { return "" }
 

@@ -56,3 +56,31 @@ proof fn marks_follow_chains(tallies: [Tally], found: [Id?], first: Int, second:
     if earlier.index < second { marks_follow_chains(tallies, found, first, earlier.index) }
   }
 }
+
+// Counting a call, or adding an expectation, doesn't change the order of those that were there.
+pub proof fn order_is_kept(before: [Tally], now: [Tally]) {
+  require extends(before, now)
+  claim every second in 0..before.size {
+    every first: Int {
+      comes_before(now, first, second) == comes_before(before, first, second)
+    }
+  } by {
+    pair_is_kept(before, now, first, second)
+  }
+}
+
+pub spec fn extends(before: [Tally], now: [Tally]) -> Bool {
+  before.size <= now.size and every index, tally in before { now[index].after == tally.after }
+}
+
+proof fn pair_is_kept(before: [Tally], now: [Tally], first: Int, second: Int) {
+  require extends(before, now) and 0 <= second < before.size
+  decreases second
+  claim comes_before(now, first, second) == comes_before(before, first, second)
+
+  prove every earlier in 0..second {
+    comes_before(now, first, earlier) == comes_before(before, first, earlier)
+  } by {
+    pair_is_kept(before, now, first, earlier)
+  }
+}
