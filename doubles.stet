@@ -177,6 +177,14 @@ fn Mock.add(
 // describes the call. A call that fails is logged too, and changes nothing else.
 pub fn Mock.call(edit self, take call: Call, matches: fn(Pattern, Call) -> Bool) -> Reply
     fails UnexpectedCall {
+  spec matched = (old @expectations).map(expectation => matches(expectation.pattern, old call))
+
+  claim @has_logged(old self, old call) and (old self).is_due(@last_outcome(), matched, false)
+  claim fails == (@last_outcome() is :unexpected(_))
+  claim if succeeds {
+    @last_outcome() is :scripted(_, given) and identical(result, given)
+  }
+
   id = @admit(call, matches, has_real_function: false)
   @answer_from_script(id, call)
 }
@@ -189,6 +197,14 @@ pub fn Mock.call_through<Call: Owned + Copy + Shown, Reply: Owned + Copy, Patter
   matches: fn(Pattern, Call) -> Bool,
   real: fn(Call) -> Reply fails E,
 ) -> Reply fails UnexpectedCall | E {
+  spec matched = (old @expectations).map(expectation => matches(expectation.pattern, old call))
+
+  claim @has_logged(old self, old call) and (old self).is_due(@last_outcome(), matched, true)
+  claim match @last_outcome() {
+    :scripted(_, given) | :passed_on(_, :returned(given)) => succeeds and identical(result, given)
+    :passed_on(_, :failed) | :unexpected(_) => fails
+  }
+
   id = @admit(call, matches, has_real_function: true)
   if not @passes_on(id) { return @answer_from_script(id, call) }
 
@@ -292,6 +308,50 @@ pub spec fn Mock.is_satisfied(self) -> Bool {
       calls_taken(@log, index) >= tally.count.least
         and if tally.count.most is some(most) { calls_taken(@log, index) <= most }
     }
+}
+
+// Whether the only change since `before` is that this call was logged, and counted if it was taken.
+spec fn Mock.has_logged(self, before: Mock<Call, Reply, Pattern>, call: Call) -> Bool {
+  @log.size == before.log.size + 1
+    and identical(@log[before.log.size].call, call)
+    and identical(@expectations, before.expectations)
+    and @tallies.size == before.tallies.size
+    and every index, tally in before.tallies {
+      is_taken = @log[before.log.size].expectation() is some(id) and id.index == index
+      Tally { kind, count, after, calls } = @tallies[index]
+      kind == tally.kind
+        and count == tally.count
+        and after == tally.after
+        and calls == tally.calls + if is_taken { 1 } else { 0 }
+    }
+}
+
+spec fn Mock.last_outcome(self) -> Outcome<Reply> {
+  if @log.size == 0 { :unexpected([]) } else { @log[@log.size - 1].outcome }
+}
+
+// Whether the rule and the scripts call for this outcome, given which patterns match the next call.
+spec fn Mock.is_due(
+  self,
+  outcome: Outcome<Reply>,
+  matched: [Bool],
+  has_real_function: Bool,
+) -> Bool {
+  match outcome {
+    :scripted(id, reply) => rule.is_taker(@tallies, matched, id.index)
+      and @expectations[id.index].script.gives(calls_taken(@log, id.index), reply)
+    :passed_on(id, _) =>
+      rule.is_taker(@tallies, matched, id.index) and has_real_function and @has_run_out(id.index)
+    :unexpected(_) => every index in 0..@tallies.size {
+      if rule.is_taker(@tallies, matched, index) { not has_real_function and @has_run_out(index) }
+    }
+  }
+}
+
+// Whether an expectation has given all its replies, and leaves the rest to the real function.
+spec fn Mock.has_run_out(self, index: Int) -> Bool {
+  answers = @expectations[index].script
+  answers.ending is :pass_on and calls_taken(@log, index) >= answers.replies.size
 }
 
 spec fn calls_taken<Call: Owned, Reply: Owned>(log: [Entry<Call, Reply>], index: Int) -> Int {

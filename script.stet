@@ -19,7 +19,20 @@ pub fn Script.passes_on(self, answered: Size) -> Bool {
 // The reply to a call that comes after `answered` others.
 pub fn Script.reply(self, answered: Size) -> Reply {
   require @steps() > 0 and not @passes_on(answered)
+  claim @gives(answered, result)
 
   if @ending is :start_over { return @replies[answered % @replies.size] }
   @replies[min(answered, @replies.size - 1)]
+}
+
+// Whether this is the reply that the test scripted for a call that comes after `answered` others.
+pub spec fn Script.gives(self, answered: Int, reply: Reply) -> Bool {
+  size = @replies.size
+  if answered < 0 or size == 0 { return false }
+  if answered < size { return identical(reply, @replies[answered]) }
+  match @ending {
+    :repeat_last => identical(reply, @replies[size - 1])
+    :start_over => identical(reply, @replies[answered % size])
+    :pass_on => false
+  }
 }

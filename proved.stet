@@ -1,0 +1,52 @@
+// This file is only here for its proofs. A function that takes a closure is proved for the closures
+// that it's given, so these give it ones that stand for any other.
+
+import ./doubles { Mock, Spy }
+
+pub type Subject = Mock<Int, Int, Int>
+
+// Any `matches` function amounts to a list of the patterns that match this call.
+pub fn call_with_any_matches(edit mock: Subject, call: Int, matching: [Int]) -> Int {
+  mock.call(call, (pattern, _) => matching.has(pattern))
+}
+
+// Stands for any real function. It gives `reply`, or fails if that's none, and keeps its calls.
+pub data Real { reply: Int?, calls: List<Int> }
+pub data RealFailure { call: Int }
+
+fn Real.run(edit self, call: Int) -> Int {
+  @calls.push(call)
+  @reply else fail RealFailure { call }
+}
+
+// The real function runs once if the call is passed on, and otherwise not at all.
+pub fn call_through_to_any_function(
+  edit mock: Subject,
+  call: Int,
+  matching: [Int],
+  edit real: Real,
+) -> Int {
+  claim mock.log.size > 0
+  claim if mock.log[mock.log.size - 1].outcome is :passed_on(_, _) {
+    real.calls == old real.calls + [call]
+      and if real.reply is some(reply) { succeeds and result == reply } else { fails RealFailure }
+  } else {
+    real.calls == old real.calls
+  }
+
+  mock.call_through(call, (pattern, _) => matching.has(pattern), passed => real.run(passed))
+}
+
+// A spy runs the real function once, records the call, and ends as the real function did.
+pub fn spy_on_any_function(edit spy: Spy<Int, Int>, call: Int, edit real: Real) -> Int {
+  claim real.calls == old real.calls + [call]
+  claim spy.log.size == old spy.log.size + 1 and spy.log[..old spy.log.size] == old spy.log
+  claim spy.log[old spy.log.size].call == call
+  claim if real.reply is some(reply) {
+    succeeds and result == reply and spy.log[old spy.log.size].observed == :returned(reply)
+  } else {
+    fails RealFailure and spy.log[old spy.log.size].observed == :failed
+  }
+
+  spy.call(call, passed => real.run(passed))
+}
