@@ -30,6 +30,10 @@ pub data Entry<Call: Owned, Reply: Owned> { call: Call, outcome: Outcome<Reply> 
 
 // The expectation that took this call, or none if it was unexpected.
 pub fn Entry.expectation(self) -> Id? {
+  // The mock's claims count calls by this, so a call that was passed on mustn't be left out.
+  claim (result is none) == (@outcome is :unexpected(_))
+  claim if @outcome is :scripted(id, _) | :passed_on(id, _) { result == id }
+
   match @outcome {
     :scripted(id, _) | :passed_on(id, _) => id
     :unexpected(_) => none
@@ -292,6 +296,9 @@ pub fn Mock.calls(self) -> List<Call> { @log.map(entry => entry.call) }
 
 // The calls that one expectation took, oldest first.
 pub fn Mock.calls_to(self, id: Id) -> List<Call> {
+  // An empty answer for another mock's id could pass for "never called".
+  require id.index < @tallies.size
+
   @log.filter(entry => entry.expectation() == id).map(entry => entry.call)
 }
 

@@ -1,5 +1,5 @@
-import doubles { NotVerified, Times, UnexpectedCall }
-import ./shop { Gateway, matches, send }
+import doubles { Id, NotVerified, Times, UnexpectedCall }
+import ./shop { Gateway, Reply, matches, send }
 
 test "a mock that's satisfied has nothing to report" {
   var gateway = Gateway.new()
@@ -55,7 +55,7 @@ test "a report gives the reason that each call was refused when it arrived" {
       8. refund(9) went to #3
     """
   expect gateway.report() == report
-  expect gateway.verify() fails NotVerified { report: given } and given == report
+  expect gateway.verify() fails NotVerified(failure) and "{failure}" == report
 }
 
 test "an unexpected call's failure says what could have come instead" {
@@ -73,7 +73,14 @@ test "an unexpected call's failure says what could have come instead" {
     """
 }
 
-test "a mistake in setting up is explained" {
+fn setup_failure(take replies: List<Reply>, times: Times, after: [Id]) -> Text {
   var gateway = Gateway.new()
-  expect gateway.stub(:anything, []) fails e and "{e}" == "the script has no reply to give"
+  gateway.expect_calls(:anything, replies, times, after: after) catch failure { return "{failure}" }
+  "none"
+}
+
+test setup_failure {
+  [], :exactly(1), []                   => "the script has no reply to give"
+  [:ok], :between(2, 1), []             => "the least number of calls is more than the most"
+  [:ok], :exactly(1), [Id { index: 2 }] => "this mock has no expectation #3"
 }
