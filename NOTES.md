@@ -16,3 +16,15 @@
    covers for one that does.
 5. Replies come in the order that they were scripted, and none is skipped.
 6. A spy calls the real function once for each call, and passes on its reply or failure unchanged.
+
+## Other rules
+- Stubs, expectations and forbidden patterns can be added after calls have begun. They apply only to
+  later calls.
+- `expect_calls` with no replies and no `times:` wants no calls. Like `:exactly(0)`, it keeps stubs
+  from answering, but unlike `forbid` it leaves a call to another expectation that matches.
+- A call that's passed on counts even if the real function fails. The log says that it failed, and
+  doesn't keep the failure.
+- A setup call that fails changes nothing.
+- An id from another mock is only noticed if it's out of range.
+- Reports number calls and expectations from 1. `Id.index` and a problem's index start at 0.
+- Reports leave out replies, so that a reply type needn't be printable.
