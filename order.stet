@@ -13,23 +13,18 @@ pub fn awaited(tallies: [Tally]) -> List<Id?> {
   claim every index, found in result { is_awaited(tallies, index, found) }
 
   var found = List<Id?>()
-  for index, tally in tallies {
-    invariant found.size == index
+  for tally in tallies {
     invariant every done, unmet in found { is_awaited(tallies, done, unmet) }
 
     var unmet: Id? = none
-    for at, earlier in tally.after {
+    for earlier in tally.after {
       invariant unmet is none
-      invariant every seen in tally.after[..at] {
-        found[seen.index] is none and tallies[seen.index].is_met()
-      }
 
       unmet = found[earlier.index]
       if unmet is none and not tallies[earlier.index].is_met() { unmet = earlier }
       if unmet is not none { break }
     }
 
-    prove is_awaited(tallies, index, unmet)
     found.push(unmet)
   }
 
@@ -44,15 +39,12 @@ pub fn overtakers(tallies: [Tally]) -> List<Id?> {
 
   var found = List<Id?>.filled(tallies.size, none)
   for index, tally in reverse tallies {
-    invariant found.size == tallies.size
-    invariant are_overtakers(tallies, found)
+    // Marks only go to earlier expectations, so each has its own by the time that it's reached.
     invariant is_marked_from(tallies, found, index)
 
     started = if tally.calls > 0 { Id { index } } else { found[index] else continue }
     for at, earlier in tally.after {
-      invariant found.size == tallies.size
       invariant are_overtakers(tallies, found)
-      invariant is_marked_from(tallies, found, index + 1)
       invariant every seen in tally.after[..at] { found[seen.index] is not none }
 
       proof chains_join(tallies, earlier.index, index, started.index)

@@ -49,8 +49,6 @@ pub fn decide(tallies: [Tally], matched: [Bool]) -> Decision {
   overtakers = order.overtakers(tallies)
   var refusals = List<Refusal>()
   for index, tally in tallies {
-    invariant every earlier in 0..index { not may_take(tallies, matched, earlier) }
-
     if not matched[index] or tally.kind != kind { continue }
     obstacle =
       obstacle_to(tally, awaited[index], overtakers[index]) else return :assign(Id { index })

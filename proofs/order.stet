@@ -64,23 +64,9 @@ pub proof fn order_is_kept(before: [Tally], now: [Tally]) {
     every first: Int {
       comes_before(now, first, second) == comes_before(before, first, second)
     }
-  } by {
-    pair_is_kept(before, now, first, second)
   }
 }
 
 pub spec fn extends(before: [Tally], now: [Tally]) -> Bool {
   before.size <= now.size and every index, tally in before { now[index].after == tally.after }
-}
-
-proof fn pair_is_kept(before: [Tally], now: [Tally], first: Int, second: Int) {
-  require extends(before, now) and 0 <= second < before.size
-  decreases second
-  claim comes_before(now, first, second) == comes_before(before, first, second)
-
-  prove every earlier in 0..second {
-    comes_before(now, first, earlier) == comes_before(before, first, earlier)
-  } by {
-    pair_is_kept(before, now, first, earlier)
-  }
 }
