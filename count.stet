@@ -14,6 +14,9 @@ pub data Count { least: Size, most: Size? }
 
 // Returns the range that `times` stands for, or none if no number of calls would fit it.
 pub fn count_for(times: Times, script_steps: Size) -> Count? {
+  claim (result is none) == times.is_impossible()
+  claim if result is some(range) { range.stands_for(times, script_steps) }
+
   match times {
     :whole_script => Count { least: script_steps, most: script_steps }
     :exactly(calls) => Count { least: calls, most: calls }
@@ -35,3 +38,26 @@ Count is Shown {
 }
 
 pub fn calls_text(calls: Size) -> Text { calls.with_noun("call", "calls") }
+
+// What each count means, as README.md words it, for the claims.
+
+pub spec fn Times.allows(self, calls: Int, script_steps: Int) -> Bool {
+  match self {
+    :whole_script => calls == script_steps
+    :exactly(wanted) => calls == wanted
+    :at_least(least) => calls >= least
+    :at_most(most) => calls <= most
+    :between(least, most) => least <= calls <= most
+    :any_number => true
+  }
+}
+
+pub spec fn Times.is_impossible(self) -> Bool { self is :between(least, most) and least > most }
+
+// Whether this range holds just the numbers of calls that `times` allows.
+pub spec fn Count.stands_for(self, times: Times, script_steps: Int) -> Bool {
+  every calls: Size {
+    is_within = calls >= @least and if @most is some(most) { calls <= most }
+    is_within == times.allows(calls, script_steps)
+  }
+}

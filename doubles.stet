@@ -107,7 +107,11 @@ pub type Mock<Call: Owned + Copy + Shown, Reply: Owned + Copy, Pattern: Owned + 
 // Every field is part of a mock's value, so other packages may compare two of them.
 Mock is Equal
 
-pub fn Mock.new() -> Mock<Call, Reply, Pattern> { Mock { expectations: [], tallies: [], log: [] } }
+pub fn Mock.new() -> Mock<Call, Reply, Pattern> {
+  claim result.expectations.is_empty() and result.log.is_empty()
+
+  Mock { expectations: [], tallies: [], log: [] }
+}
 
 // Answers any number of matching calls from a script, unless something stricter matches them too.
 pub fn Mock.stub(
@@ -116,6 +120,14 @@ pub fn Mock.stub(
   take replies: List<Reply>,
   ending: Ending = :repeat_last,
 ) -> ignorable Id fails SetupError {
+  claim fails == (old replies.is_empty() and ending is not :pass_on)
+  claim if fails error { error is :no_replies and identical(self, old self) }
+  claim if succeeds {
+    @has_added(old self, result, :stub, old pattern)
+      and @has_script(result, old replies, :any_number, ending)
+      and @tallies[result.index].after.is_empty()
+  }
+
   @add(:stub, pattern, Script { replies, ending }, :any_number, after: [])
 }
 
@@ -130,6 +142,23 @@ pub fn Mock.expect_calls(
   ending: Ending = :repeat_last,
   after: [Id] = [],
 ) -> ignorable Id fails SetupError {
+  spec is_unworkable = times.is_impossible() or lacks_replies(old replies.size, times, ending)
+
+  claim fails == (is_unworkable or after.any(id => id.index >= old @tallies.size))
+  claim if fails error {
+    identical(self, old self) and match error {
+      :no_replies => lacks_replies(old replies.size, times, ending)
+      :impossible_count => times.is_impossible()
+      :unknown_expectation(id) => after.has(id) and id.index >= @tallies.size
+    }
+  }
+
+  claim if succeeds {
+    @has_added(old self, result, :expected, old pattern)
+      and @has_script(result, old replies, times, ending)
+      and @tallies[result.index].after == after
+  }
+
   @add(:expected, pattern, Script { replies, ending }, times, after)
 }
 
@@ -141,6 +170,17 @@ pub fn Mock.expect_next(
   times: Times = :whole_script,
   ending: Ending = :repeat_last,
 ) -> ignorable Id fails SetupError {
+  claim fails == (times.is_impossible() or lacks_replies(old replies.size, times, ending))
+  claim if fails { identical(self, old self) }
+  claim if succeeds {
+    @has_added(old self, result, :expected, old pattern)
+      and @has_script(result, old replies, times, ending)
+      and every index in 0..result.index {
+        @tallies[result.index].after.any(id => id.index == index)
+          == (old self).is_latest_expectation(index)
+      }
+  }
+
   var after = List<Id>()
   if @tallies.find_last_where(tally => tally.kind is :expected) is some(index) {
     after.push(Id { index })
@@ -151,6 +191,9 @@ pub fn Mock.expect_next(
 
 // Makes every matching call unexpected from now on, whatever else matches it.
 pub fn Mock.forbid(edit self, take pattern: Pattern) -> ignorable Id {
+  claim @has_added(old self, result, :forbidden, old pattern)
+  claim @tallies[result.index].count.least == 0 and @tallies[result.index].after.is_empty()
+
   no_script = Script<Reply> { replies: [], ending: :repeat_last }
   @add(:forbidden, pattern, no_script, :exactly(0), after: []) catch _ {
     panic("an expectation of no calls needs no reply, and this one has no order")
@@ -315,6 +358,49 @@ pub spec fn Mock.is_satisfied(self) -> Bool {
       calls_taken(@log, index) >= tally.count.least
         and if tally.count.most is some(most) { calls_taken(@log, index) <= most }
     }
+}
+
+// Whether the only change since `before` is that `id` was added at the end, with no calls yet.
+spec fn Mock.has_added(
+  self,
+  before: Mock<Call, Reply, Pattern>,
+  id: Id,
+  kind: Kind,
+  pattern: Pattern,
+) -> Bool {
+  id.index == before.tallies.size
+    and @tallies.size == id.index + 1
+    and identical(@log, before.log)
+    and identical(@expectations[..id.index], before.expectations)
+    and @tallies[..id.index] == before.tallies
+    and identical(@expectations[id.index].pattern, pattern)
+    and @tallies[id.index].kind == kind
+    and @tallies[id.index].calls == 0
+}
+
+// Whether an expectation has the replies, the count and the ending that the test asked for.
+spec fn Mock.has_script(self, id: Id, replies: [Reply], times: Times, ending: Ending) -> Bool {
+  answers = @expectations[id.index].script
+  identical(answers.replies, replies)
+    and answers.ending == ending
+    and @tallies[id.index].count.stands_for(
+      times,
+      replies.size + if ending is :pass_on { 1 } else { 0 },
+    )
+}
+
+// Whether a script has nothing to answer with, though its count allows a call.
+spec fn lacks_replies(replies: Int, times: Times, ending: Ending) -> Bool {
+  replies == 0
+    and ending is not :pass_on
+    and times is not :whole_script | :exactly(0) | :at_most(0) | :between(_, 0)
+}
+
+// Whether this is the last that expect_calls or expect_next added, whatever its count and its
+// calls.
+spec fn Mock.is_latest_expectation(self, index: Int) -> Bool {
+  @tallies[index].kind is :expected
+    and every later in index + 1..@tallies.size { @tallies[later].kind is not :expected }
 }
 
 // Whether the only change since `before` is that this call was logged, and counted if it was taken.

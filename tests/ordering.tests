@@ -65,3 +65,23 @@ test "an expectation can't come after itself, or after one that doesn't exist" {
   expect gateway.expect_calls(:anything, [:ok], after: [unknown]) fails :unknown_expectation(_)
   expect gateway == Gateway.new()
 }
+
+test "a step closes the one before it, even if that's optional" {
+  var gateway = Gateway.new()
+  gateway.expect_next(:exactly(:balance), [:cents(5)], times: each(:any_number, :at_most(1)))
+  charge = gateway.expect_next(:exactly(:charge(5)), [:ok])
+  expect send(edit gateway, [:charge(5), :balance]) == [:ok, none]
+  expect last_obstacles(gateway) == [:too_late(charge)]
+  expect gateway.verify() fails _
+}
+
+test "a step comes after the one before it, even if that has already taken a call" {
+  var gateway = Gateway.new()
+  charge = gateway.expect_calls(:exactly(:charge(5)), [:busy, :ok], times: :at_least(2))
+  send(edit gateway, [:charge(5)])
+  refund = gateway.expect_next(:exactly(:refund(5)), [:ok])
+  expect send(edit gateway, [:refund(5)]) == [none]
+  expect last_obstacles(gateway) == [:too_early(charge)]
+  expect send(edit gateway, [:charge(5), :refund(5), :charge(5)]) == [:ok, :ok, none]
+  expect last_obstacles(gateway) == [:too_late(refund)]
+}
