@@ -50,3 +50,19 @@ pub fn spy_on_any_function(edit spy: Spy<Int, Int>, call: Int, edit real: Real) 
 
   spy.call(call, passed => real.run(passed))
 }
+
+// A function's own claims can't see its defaults, so this leaves them out on one copy of a mock,
+// and spells out README.md's on another.
+pub fn has_documented_defaults(mock: Subject, pattern: Int, replies: List<Int>) -> Bool {
+  require not replies.is_empty()
+  claim succeeds and result
+
+  var short = copy mock, full = copy mock
+  short.stub(pattern, replies)
+  full.stub(pattern, replies, :repeat_last)
+  short.expect_calls(pattern, replies)
+  full.expect_calls(pattern, replies, :whole_script, :repeat_last, after: [])
+  short.expect_next(pattern, replies)
+  full.expect_next(pattern, replies, :whole_script, :repeat_last)
+  short == full
+}

@@ -22,3 +22,11 @@ test "each way of setting a mock up keeps the ending that it's given" {
   expect four_replies(edit expected) == replies
   expect four_replies(edit sequence) == replies
 }
+
+test "an expectation repeats its last reply, unless it's given another ending" {
+  var expected = Gateway.new(), sequence = Gateway.new()
+  expected.expect_calls(:anything, [:busy, :ok], times: :exactly(4))
+  sequence.expect_next(:anything, [:busy, :ok], times: :exactly(4))
+  expect four_replies(edit expected) == [:busy, :ok, :ok, :ok]
+  expect four_replies(edit sequence) == [:busy, :ok, :ok, :ok]
+}
