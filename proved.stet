@@ -1,7 +1,7 @@
 // This file is only here for its proofs. A function that takes a closure is proved for the closures
 // that it's given, so these give it ones that stand for any other.
 
-import ./doubles { Mock, Spy }
+import ./doubles { Entry, Id, Mock, Spy, Times }
 
 pub type Subject = Mock<Int, Int, Int>
 
@@ -65,4 +65,41 @@ pub fn has_documented_defaults(mock: Subject, pattern: Int, replies: List<Int>) 
   short.expect_next(pattern, replies)
   full.expect_next(pattern, replies, :whole_script, :repeat_last)
   short == full
+}
+
+// Stands for any code under test. Each call is given by the patterns that match it.
+fn make_any_calls(edit mock: Subject, calls: [List<Int>]) {
+  for matching in calls {
+    _ = call_with_any_matches(edit mock, 0, matching) catch _ { 0 }
+  }
+}
+
+// The harm that setup could do is to lose an order or a count, and let a wrong run verify. These
+// claims rule it out by what a test asks for and what the log shows, not by what the mock stores.
+pub fn run_two_steps(
+  edit mock: Subject,
+  times: (Times, Times),
+  calls_between: [List<Int>],
+  calls_after: [List<Int>],
+) -> (Id, Id) {
+  claim if succeeds { all_come_first(mock.log, result.0, result.1) }
+  claim if succeeds and mock.verify() succeeds {
+    times.0.allows(mock.log.count(entry => entry.expectation() == result.0), 1)
+      and times.1.allows(mock.log.count(entry => entry.expectation() == result.1), 1)
+  }
+
+  first = mock.expect_next(1, [0], times.0)
+  make_any_calls(edit mock, calls_between)
+  second = mock.expect_next(2, [0], times.1)
+  make_any_calls(edit mock, calls_after)
+  (first, second)
+}
+
+// Whether no call that went to `second` is followed by one that went to `first`.
+spec fn all_come_first(log: [Entry<Int, Int>], first: Id, second: Id) -> Bool {
+  every later in 0..log.size {
+    every sooner in 0..later {
+      not (log[sooner].expectation() == second and log[later].expectation() == first)
+    }
+  }
 }
