@@ -321,13 +321,26 @@ pub type Problem = unexpected_call(Size) | too_few_calls(Id)
 // of calls. A call that was one too many, or out of order, is among the first.
 pub fn Mock.problems(self) -> List<Problem> {
   claim result.is_empty() == @is_satisfied()
+  claim every problem: Problem {
+    result.count_of(problem) == if @has_problem(problem) { 1 } else { 0 }
+  }
 
   var problems = List<Problem>()
   for index, entry in @log {
+    invariant every problem: Problem {
+      is_reached = problem is :unexpected_call(at) and at < index
+      problems.count_of(problem) == if is_reached and @has_problem(problem) { 1 } else { 0 }
+    }
+
     if entry.outcome is :unexpected(_) { problems.push(:unexpected_call(index)) }
   }
 
   for index, tally in @tallies {
+    invariant every problem: Problem {
+      is_ahead = problem is :too_few_calls(id) and id.index >= index
+      problems.count_of(problem) == if not is_ahead and @has_problem(problem) { 1 } else { 0 }
+    }
+
     if not tally.is_met() { problems.push(:too_few_calls(Id { index })) }
   }
 
@@ -335,12 +348,22 @@ pub fn Mock.problems(self) -> List<Problem> {
 }
 
 // Every call so far, expected or not, oldest first.
-pub fn Mock.calls(self) -> List<Call> { @log.map(entry => entry.call) }
+pub fn Mock.calls(self) -> List<Call> {
+  claim result.size == @log.size
+  claim every index, entry in @log { identical(result[index], entry.call) }
+
+  @log.map(entry => entry.call)
+}
 
 // The calls that one expectation took, oldest first.
 pub fn Mock.calls_to(self, id: Id) -> List<Call> {
   // An empty answer for another mock's id could pass for "never called".
   require id.index < @tallies.size
+  spec taken =
+    @log.filter(entry => entry.outcome is :scripted(to, _) | :passed_on(to, _) and to == id)
+
+  claim result.size == calls_taken(@log, id.index)
+  claim identical(result, taken.map(entry => entry.call))
 
   @log.filter(entry => entry.expectation() == id).map(entry => entry.call)
 }
@@ -358,6 +381,14 @@ pub spec fn Mock.is_satisfied(self) -> Bool {
       calls_taken(@log, index) >= tally.count.least
         and if tally.count.most is some(most) { calls_taken(@log, index) <= most }
     }
+}
+
+spec fn Mock.has_problem(self, problem: Problem) -> Bool {
+  match problem {
+    :unexpected_call(index) => index < @log.size and @log[index].outcome is :unexpected(_)
+    :too_few_calls(id) =>
+      id.index < @tallies.size and calls_taken(@log, id.index) < @tallies[id.index].count.least
+  }
 }
 
 // Whether the only change since `before` is that `id` was added at the end, with no calls yet.

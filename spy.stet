@@ -30,4 +30,9 @@ pub fn Spy.call<Call: Owned + Copy, Reply: Owned + Copy, E>(
 }
 
 // Every call so far, oldest first.
-pub fn Spy.calls(self) -> List<Call> { @log.map(recording => recording.call) }
+pub fn Spy.calls(self) -> List<Call> {
+  claim result.size == @log.size
+  claim every index, recording in @log { identical(result[index], recording.call) }
+
+  @log.map(recording => recording.call)
+}

@@ -43,6 +43,18 @@ test "a call that the real function fails still counts, and takes its place in t
   expect gateway.verify() succeeds
 }
 
+test "an expectation's calls include those that it passed on, however they ended" {
+  var gateway = Gateway.new(), bank = Bank {}
+  gateway.expect_calls(:exactly(:balance), [], ending: :pass_on)
+  rest = gateway.stub(:anything, [:busy], ending: :pass_on)
+  expect through(edit gateway, edit bank, :charge(1)) == :busy
+  expect through(edit gateway, edit bank, :charge(2)) == :cents(2)
+  expect through(edit gateway, edit bank, :balance) == :cents(2)
+  expect through(edit gateway, edit bank, :refund(3)) fails NoSuchCharge {}
+  expect gateway.calls_to(rest) == [:charge(1), :charge(2), :refund(3)]
+  expect gateway.calls() == [:charge(1), :charge(2), :balance, :refund(3)]
+}
+
 test "a call that's to be passed on is unexpected if there's no real function" {
   var gateway = Gateway.new()
   gateway.stub(:anything, [:busy], ending: :pass_on)

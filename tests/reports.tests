@@ -58,6 +58,25 @@ test "a report gives the reason that each call was refused when it arrived" {
   expect gateway.verify() fails NotVerified(failure) and "{failure}" == report
 }
 
+test "every expectation that's short of calls is a problem, even one that's still waiting" {
+  var gateway = Gateway.new()
+  charge = gateway.expect_next(:exactly(:charge(5)), [:busy, :ok])
+  refund = gateway.expect_next(:exactly(:refund(5)), [:ok])
+  gateway.expect_calls(:charge_over(9), [:ok], times: :at_most(1))
+  balance = gateway.expect_calls(:exactly(:balance), [:cents(0)])
+  send(edit gateway, [:charge(5)])
+
+  expect gateway.problems()
+    == [:too_few_calls(charge), :too_few_calls(refund), :too_few_calls(balance)]
+  expect gateway.report() == """
+    #1 exactly(charge(5)) wanted 2 calls, and got 1
+    #2 exactly(refund(5)) wanted 1 call, and got 0
+    #4 exactly(balance) wanted 1 call, and got 0
+    the calls were:
+      1. charge(5) went to #1
+    """
+}
+
 test "an unexpected call's failure says what could have come instead" {
   var gateway = Gateway.new()
   gateway.expect_next(:exactly(:balance), [:cents(9)])
