@@ -227,6 +227,7 @@ pub fn Mock.call(edit self, take call: Call, matches: fn(Pattern, Call) -> Bool)
   spec matched = (old @expectations).map(expectation => matches(expectation.pattern, old call))
 
   claim @has_logged(old self, old call) and (old self).is_due(@last_outcome(), matched, false)
+  claim (old self).is_explained(@last_outcome(), matched)
   claim fails == (@last_outcome() is :unexpected(_))
   claim if succeeds {
     @last_outcome() is :scripted(_, given) and identical(result, given)
@@ -247,6 +248,7 @@ pub fn Mock.call_through<Call: Owned + Copy + Shown, Reply: Owned + Copy, Patter
   spec matched = (old @expectations).map(expectation => matches(expectation.pattern, old call))
 
   claim @has_logged(old self, old call) and (old self).is_due(@last_outcome(), matched, true)
+  claim (old self).is_explained(@last_outcome(), matched)
   claim match @last_outcome() {
     :scripted(_, given) | :passed_on(_, :returned(given)) => succeeds and identical(result, given)
     :passed_on(_, :failed) | :unexpected(_) => fails
@@ -470,6 +472,17 @@ spec fn Mock.is_due(
       if rule.is_taker(@tallies, matched, index) { not has_real_function and @has_run_out(index) }
     }
   }
+}
+
+// Whether an unexpected call's refusals say all that stood in its way. If the rule did pick an
+// expectation, that's just the lack of a real function.
+spec fn Mock.is_explained(self, outcome: Outcome<Reply>, matched: [Bool]) -> Bool {
+  :unexpected(refusals) = outcome else return true
+  if refusals.size == 1 and refusals[0].obstacle is :no_real_function {
+    return rule.is_taker(@tallies, matched, refusals[0].expectation.index)
+  }
+
+  rule.are_all_reasons(refusals, @tallies, matched)
 }
 
 // Whether an expectation has given all its replies, and leaves the rest to the real function.

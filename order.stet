@@ -96,7 +96,9 @@ pub spec fn is_overtaken(tallies: [Tally], index: Int) -> Bool {
 
 pub spec fn is_awaited(tallies: [Tally], index: Int, found: Id?) -> Bool {
   id = found else return is_ready(tallies, index)
-  comes_before(tallies, id.index, index) and tallies[id.index].calls < tallies[id.index].count.least
+  comes_before(tallies, id.index, index)
+    and tallies[id.index].calls < tallies[id.index].count.least
+    and is_ready(tallies, id.index)
 }
 
 pub spec fn is_overtaker(tallies: [Tally], index: Int, found: Id?) -> Bool {

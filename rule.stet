@@ -44,11 +44,22 @@ pub fn decide(tallies: [Tally], matched: [Bool]) -> Decision {
     :refuse(_) => every index in 0..tallies.size { not may_take(tallies, matched, index) }
   }
 
+  claim if result is :refuse(refusals) { are_all_reasons(refusals, tallies, matched) }
+
   kind = strictest_match(tallies, matched)
   awaited = order.awaited(tallies)
   overtakers = order.overtakers(tallies)
   var refusals = List<Refusal>()
   for index, tally in tallies {
+    invariant every refusal in refusals {
+      refusal.expectation.index < index and is_true(refusal, tallies)
+    }
+
+    invariant every done in 0..tallies.size {
+      refusals.count(refusal => refusal.expectation.index == done)
+        == if done < index and is_considered(tallies, matched, done) { 1 } else { 0 }
+    }
+
     if not matched[index] or tally.kind != kind { continue }
     obstacle =
       obstacle_to(tally, awaited[index], overtakers[index]) else return :assign(Id { index })
@@ -97,18 +108,42 @@ pub spec fn is_open(tallies: [Tally], index: Int) -> Bool {
     and not is_overtaken(tallies, index)
 }
 
-// Whether an expectation is open and matches, and nothing stricter matches.
-pub spec fn may_take(tallies: [Tally], matched: [Bool], index: Int) -> Bool {
+// Whether an expectation matches, and nothing stricter does.
+spec fn is_considered(tallies: [Tally], matched: [Bool], index: Int) -> Bool {
   matched.size == tallies.size
-    and is_open(tallies, index)
+    and 0 <= index < tallies.size
     and matched[index]
     and every other, tally in tallies {
       if matched[other] { not is_stricter(tally.kind, tallies[index].kind) }
     }
 }
 
+pub spec fn may_take(tallies: [Tally], matched: [Bool], index: Int) -> Bool {
+  is_open(tallies, index) and is_considered(tallies, matched, index)
+}
+
 // Whether an expectation is the first that may take the call.
 pub spec fn is_taker(tallies: [Tally], matched: [Bool], index: Int) -> Bool {
   may_take(tallies, matched, index)
     and every earlier in 0..index { not may_take(tallies, matched, earlier) }
+}
+
+// Whether there's one true refusal from each expectation that was considered, and none from others.
+pub spec fn are_all_reasons(refusals: [Refusal], tallies: [Tally], matched: [Bool]) -> Bool {
+  (every refusal in refusals { is_true(refusal, tallies) }) and every index in 0..tallies.size {
+    refusals.count(refusal => refusal.expectation.index == index)
+      == if is_considered(tallies, matched, index) { 1 } else { 0 }
+  }
+}
+
+// Whether the obstacle that a refusal names is really in that expectation's way.
+spec fn is_true(refusal: Refusal, tallies: [Tally]) -> Bool {
+  index = refusal.expectation.index
+  index < tallies.size and match refusal.obstacle {
+    :forbidden => tallies[index].kind is :forbidden
+    :full => tallies[index].count.most is some(most) and tallies[index].calls >= most
+    :too_early(earlier) => order.is_awaited(tallies, index, earlier)
+    :too_late(later) => order.is_overtaker(tallies, index, later)
+    :no_real_function => false
+  }
 }

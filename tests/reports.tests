@@ -58,6 +58,31 @@ test "a report gives the reason that each call was refused when it arrived" {
   expect gateway.verify() fails NotVerified(failure) and "{failure}" == report
 }
 
+test "an unexpected call gets a reason from each expectation that matched it" {
+  var gateway = Gateway.new()
+  gateway.stub(:anything, [:busy])
+  gateway.expect_next(:charge_over(0), [:ok], times: :any_number)
+  gateway.expect_next(:exactly(:charge(5)), [:ok], times: :at_most(0))
+  gateway.expect_next(:exactly(:balance), [:ok, :ok])
+  gateway.expect_next(:charge_over(1), [:ok])
+  gateway.expect_calls(:exactly(:refund(5)), [:ok])
+  send(edit gateway, [:balance])
+
+  reasons = """
+    call 2, charge(5), was unexpected
+      #2 charge_over(0) matched it, but had to come before #4 exactly(balance)
+      #3 exactly(charge(5)) matched it, but allows no more than 0 calls
+      #5 charge_over(1) matched it, but had to wait for #4 exactly(balance)
+    """
+  said = "{gateway.call(:charge(5), matches)}" catch UnexpectedCall(failure) { "{failure}" }
+  expect said == """
+    {reasons}
+      the mock is waiting for #4 exactly(balance)
+      the mock is waiting for #6 exactly(refund(5))
+    """
+  expect gateway.report().starts_with("{reasons}\n#4 ")
+}
+
 test "every expectation that's short of calls is a problem, even one that's still waiting" {
   var gateway = Gateway.new()
   charge = gateway.expect_next(:exactly(:charge(5)), [:busy, :ok])
