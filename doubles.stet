@@ -85,6 +85,9 @@ pub type Mock<Call: Owned + Copy + Shown, Reply: Owned + Copy, Pattern: Owned + 
   }
   claim every index, tally in @tallies { tally.calls == calls_taken(@log, index) }
 
+  // A report looks up each expectation that a refusal names.
+  claim every entry in @log { entry.names_only_first(@tallies.size) }
+
   // No expectation gets too many calls, begins too early, or takes a call too late.
   claim every tally in @tallies {
     if tally.count.most is some(most) { tally.calls <= most }
@@ -233,6 +236,8 @@ pub fn Mock.call(edit self, take call: Call, matches: fn(Pattern, Call) -> Bool)
     @last_outcome() is :scripted(_, given) and identical(result, given)
   }
 
+  claim never panics
+
   id = @admit(call, matches, has_real_function: false)
   @answer_from_script(id, call)
 }
@@ -253,6 +258,8 @@ pub fn Mock.call_through<Call: Owned + Copy + Shown, Reply: Owned + Copy, Patter
     :scripted(_, given) | :passed_on(_, :returned(given)) => succeeds and identical(result, given)
     :passed_on(_, :failed) | :unexpected(_) => fails
   }
+
+  claim never panics
 
   id = @admit(call, matches, has_real_function: true)
   if not @passes_on(id) { return @answer_from_script(id, call) }
@@ -303,6 +310,7 @@ fn Mock.answer_from_script(edit self, id: Id, take call: Call) -> Reply {
 // The only place where the log or a count changes.
 fn Mock.record(edit self, take entry: Entry<Call, Reply>) {
   proved require if entry.expectation() is some(id) { rule.is_open(@tallies, id.index) }
+  proved require entry.names_only_first(@tallies.size)
 
   if entry.expectation() is some(id) { @tallies[id.index].calls += 1 }
   proof order.order_is_kept(old @tallies, @tallies)
@@ -312,6 +320,8 @@ fn Mock.record(edit self, take entry: Entry<Call, Reply>) {
 // Fails unless every expectation was met, in any required order, and no call was unexpected.
 pub fn Mock.verify(self) fails NotVerified {
   claim succeeds == @is_satisfied()
+  claim if fails NotVerified(failure) { failure.report == @report() }
+  claim never panics
 
   if not @problems().is_empty() { fail NotVerified { report: @report() } }
 }
@@ -323,6 +333,7 @@ pub type Problem = unexpected_call(Size) | too_few_calls(Id)
 // of calls. A call that was one too many, or out of order, is among the first.
 pub fn Mock.problems(self) -> List<Problem> {
   claim result.is_empty() == @is_satisfied()
+  claim every problem in result { @has_problem(problem) }
   claim every problem: Problem {
     result.count_of(problem) == if @has_problem(problem) { 1 } else { 0 }
   }
@@ -489,6 +500,15 @@ spec fn Mock.is_explained(self, outcome: Outcome<Reply>, matched: [Bool]) -> Boo
 spec fn Mock.has_run_out(self, index: Int) -> Bool {
   answers = @expectations[index].script
   answers.ending is :pass_on and calls_taken(@log, index) >= answers.replies.size
+}
+
+// Whether an entry's refusals, if it has any, name only the first `size` expectations.
+spec fn Entry.names_only_first(self, size: Int) -> Bool {
+  :unexpected(refusals) = @outcome else return true
+  every refusal in refusals {
+    refusal.expectation.index < size
+      and if refusal.obstacle is :too_early(other) | :too_late(other) { other.index < size }
+  }
 }
 
 spec fn calls_taken<Call: Owned, Reply: Owned>(log: [Entry<Call, Reply>], index: Int) -> Int {

@@ -6,6 +6,7 @@ part of doubles
 // `expect mock.report() == ""` is the way to have a failing test print all of it.
 pub fn Mock.report(self) -> Text {
   claim result.is_empty() == @is_satisfied()
+  claim never panics
 
   problems = @problems()
   if problems.is_empty() { return "" }
@@ -21,6 +22,8 @@ pub fn Mock.report(self) -> Text {
 }
 
 fn Mock.explain(self, problem: Problem) -> Text {
+  proved require @has_problem(problem)
+
   match problem {
     :unexpected_call(index) => @explain_unexpected(index)
     :too_few_calls(id) => {
