@@ -1,13 +1,17 @@
 // This file is only here for its proofs. A function that takes a closure is proved for the closures
-// that it's given, so these give it ones that stand for any other.
+// that it's given, so these give it ones that stand for any other. The rules about defaults and
+// about several calls are here too.
 
-import ./doubles { Entry, Id, Mock, Spy, Times }
+import ./doubles { Entry, Id, Mock, Spy, Times, UnexpectedCall }
 
 pub type Subject = Mock<Int, Int, Int>
 
-// Any `matches` function amounts to a list of the patterns that match this call.
-pub fn call_with_any_matches(edit mock: Subject, call: Int, matching: [Int]) -> Int {
-  mock.call(call, (pattern, _) => matching.has(pattern))
+// Any `matches` function amounts to a list of the patterns and calls that match. It has to depend
+// on the call too, or a mock that asked it about the wrong call would pass.
+pub type Matching = List<(Int, Int)>
+
+pub fn call_with_any_matches(edit mock: Subject, call: Int, matching: Matching) -> Int {
+  mock.call(call, (pattern, asked) => matching.has((pattern, asked)))
 }
 
 // Stands for any real function. It gives `reply`, or fails if that's none, and keeps its calls.
@@ -23,18 +27,28 @@ fn Real.run(edit self, call: Int) -> Int {
 pub fn call_through_to_any_function(
   edit mock: Subject,
   call: Int,
-  matching: [Int],
+  matching: Matching,
   edit real: Real,
 ) -> Int {
   claim mock.log.size > 0
   claim if mock.log[mock.log.size - 1].outcome is :passed_on(_, _) {
     real.calls == old real.calls + [call]
-      and if real.reply is some(reply) { succeeds and result == reply } else { fails RealFailure }
+      and if real.reply is some(reply) {
+        succeeds and result == reply
+      } else {
+        fails RealFailure(failure) and failure.call == call
+      }
   } else {
     real.calls == old real.calls
   }
 
-  mock.call_through(call, (pattern, _) => matching.has(pattern), passed => real.run(passed))
+  claim (fails UnexpectedCall) == (mock.log[mock.log.size - 1].outcome is :unexpected(_))
+
+  mock.call_through(
+    call,
+    (pattern, asked) => matching.has((pattern, asked)),
+    passed => real.run(passed),
+  )
 }
 
 // A spy runs the real function once, records the call, and ends as the real function did.
@@ -45,7 +59,9 @@ pub fn spy_on_any_function(edit spy: Spy<Int, Int>, call: Int, edit real: Real) 
   claim if real.reply is some(reply) {
     succeeds and result == reply and spy.log[old spy.log.size].observed == :returned(reply)
   } else {
-    fails RealFailure and spy.log[old spy.log.size].observed == :failed
+    fails RealFailure(failure)
+      and failure.call == call
+      and spy.log[old spy.log.size].observed == :failed
   }
 
   spy.call(call, passed => real.run(passed))
@@ -67,10 +83,10 @@ pub fn has_documented_defaults(mock: Subject, pattern: Int, replies: List<Int>) 
   short == full
 }
 
-// Stands for any code under test. Each call is given by the patterns that match it.
-fn make_any_calls(edit mock: Subject, calls: [List<Int>]) {
-  for matching in calls {
-    _ = call_with_any_matches(edit mock, 0, matching) catch _ { 0 }
+// Stands for any code under test, which swallows each failure.
+fn make_any_calls(edit mock: Subject, calls: [Int], matching: Matching) {
+  for call in calls {
+    _ = call_with_any_matches(edit mock, call, matching) catch _ { 0 }
   }
 }
 
@@ -79,8 +95,9 @@ fn make_any_calls(edit mock: Subject, calls: [List<Int>]) {
 pub fn run_two_steps(
   edit mock: Subject,
   times: (Times, Times),
-  calls_between: [List<Int>],
-  calls_after: [List<Int>],
+  calls_between: [Int],
+  calls_after: [Int],
+  matching: Matching,
 ) -> (Id, Id) {
   claim if succeeds { all_come_first(mock.log, result.0, result.1) }
   claim if succeeds and mock.verify() succeeds {
@@ -89,9 +106,9 @@ pub fn run_two_steps(
   }
 
   first = mock.expect_next(1, [0], times.0)
-  make_any_calls(edit mock, calls_between)
+  make_any_calls(edit mock, calls_between, matching)
   second = mock.expect_next(2, [0], times.1)
-  make_any_calls(edit mock, calls_after)
+  make_any_calls(edit mock, calls_after, matching)
   (first, second)
 }
 

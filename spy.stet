@@ -12,7 +12,11 @@ pub type Spy<Call: Owned + Copy, Reply: Owned + Copy> {
 
 Spy is Equal
 
-pub fn Spy.new() -> Spy<Call, Reply> { Spy { log: [] } }
+pub fn Spy.new() -> Spy<Call, Reply> {
+  claim result.log.is_empty()
+
+  Spy { log: [] }
+}
 
 // Calls `real` once, and passes on its reply or its failure. The call is recorded either way.
 pub fn Spy.call<Call: Owned + Copy, Reply: Owned + Copy, E>(
