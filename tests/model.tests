@@ -1,6 +1,6 @@
 // Compares a Mock with a slow model that's written from README.md. The model keeps no counts, works
 // everything out from its log, and calls none of the package's code.
-import doubles { Ending, Id, Mock, Times }
+import doubles { Ending, Id, Mock, SetupError, Times }
 import random
 
 // With only three calls, patterns often overlap. A pattern is the list of calls that it matches.
@@ -18,18 +18,28 @@ data Wish {
   ending: Ending = :repeat_last,
   times: Times = :any_number,
   after: List<Int> = [],
+  is_next: Bool = false,  // It's added by expect_next, which works out `after` for itself.
 }
 
+// The real function that a call comes with. Its reply or its failure counts as `real_reply`.
+type Real = absent | replies | breaks
+data RealFailure {}
+
 const real_reply = -1
+
+fn Real.run(self) -> Int {
+  if self is :breaks { fail RealFailure {} } else { real_reply }
+}
 
 type Model { wishes: List<Wish> = [], takers: List<Int?> = [] }
 
 fn Model.calls(self, wish: Int) -> Int { @takers.count(taker => taker == wish) }
 
-fn Model.bounds(self, index: Int) -> (Int, Int) {
-  wish = @wishes[index]
-  whole = wish.replies.size + if wish.ending is :pass_on { 1 } else { 0 }
-  match wish.times {
+fn Model.bounds(self, index: Int) -> (Int, Int) { @wishes[index].bounds() }
+
+fn Wish.bounds(self) -> (Int, Int) {
+  whole = @replies.size + if @ending is :pass_on { 1 } else { 0 }
+  match @times {
     :whole_script => (whole, whole)
     :exactly(calls) => (calls, calls)
     :at_least(least) => (least, Int.max_value())
@@ -37,6 +47,30 @@ fn Model.bounds(self, index: Int) -> (Int, Int) {
     :between(least, most) => (least, most)
     :any_number => (0, Int.max_value())
   }
+}
+
+// Adds a wish, or else returns all that's wrong with it.
+fn Model.add(edit self, take wish: Wish) -> List<SetupError> {
+  var mistakes = List<SetupError>()
+  (least, most) = wish.bounds()
+  if least > most { mistakes.push(:impossible_count) }
+  if wish.role is not :forbidden
+      and wish.replies.is_empty()
+      and wish.ending is not :pass_on
+      and most > 0 {
+    mistakes.push(:no_replies)
+  }
+
+  for index in wish.after {
+    if index >= @wishes.size { mistakes.push(:unknown_expectation(Id { index })) }
+  }
+
+  for index, earlier in @wishes {
+    if wish.is_next and earlier.role is :expected { wish.after = [index] }
+  }
+
+  if mistakes.is_empty() { @wishes.push(wish) }
+  mistakes
 }
 
 fn Model.precedes(self, first: Int, second: Int) -> Bool {
@@ -105,7 +139,8 @@ fn draw_wish(edit rng: random.Rng, existing: Int) -> Wish {
 
   // No two replies are alike, so a reply shows which script it came from, and from where in it.
   ending = Ending.all[rng.below(3)]
-  size = rng.below(3) + if ending is :pass_on { 0 } else { 1 }
+  may_be_empty = ending is :pass_on or rng.below(8) == 0
+  size = rng.below(3) + if may_be_empty { 0 } else { 1 }
   replies = List.filled_by(size, position => existing * 10 + position)
   if rng.below(5) == 0 { return Wish { role: :stub, pattern, replies, ending } }
 
@@ -119,41 +154,60 @@ fn draw_wish(edit rng: random.Rng, existing: Int) -> Wish {
     :between(low, high),
     :any_number,
   ]
-  times = choices[rng.below(choices.size)]
+  times: Times = if rng.below(30) == 0 {
+    :between(high, low)
+  } else {
+    choices[rng.below(choices.size)]
+  }
+
+  if rng.below(3) == 0 {
+    return Wish { role: :expected, pattern, replies, ending, times, is_next: true }
+  }
+
   var after = List<Int>()
   for earlier in 0..existing {
     if rng.below(3) == 0 { after.push(earlier) }
   }
 
+  if rng.below(30) == 0 { after.push(existing + rng.below(2)) }
   rng.shuffle(edit after)
   Wish { role: :expected, pattern, replies, ending, times, after }
 }
 
-fn add_to_both(edit mock: Subject, edit model: Model, take wish: Wish) {
-  Wish { role, pattern, replies, ending, times, after } = wish
-  id = match role {
+fn add_to_mock(edit mock: Subject, wish: Wish) -> Id {
+  Wish { role, pattern, replies, ending, times, after, is_next } = wish
+  match role {
     :stub => mock.stub(pattern, replies, ending)
     :forbidden => mock.forbid(pattern)
+    :expected if is_next => mock.expect_next(pattern, replies, times, ending)
     :expected =>
       mock.expect_calls(pattern, replies, times, ending, after.map(index => Id { index }))
   }
-
-  expect id.index == model.wishes.size
-  model.wishes.push(wish)
 }
 
-fn call_both(edit mock: Subject, edit model: Model, call: Letter, has_real: Bool) {
+fn add_to_both(edit mock: Subject, edit model: Model, wish: Wish) {
+  before = copy mock
+  mistakes = model.add(wish)
+  if mistakes.is_empty() {
+    expect add_to_mock(edit mock, wish).index == model.wishes.size - 1
+  } else {
+    expect add_to_mock(edit mock, wish) fails SetupError(error) and mistakes.has(error)
+    expect mock == before
+  }
+}
+
+fn call_both(edit mock: Subject, edit model: Model, call: Letter, real: Real) {
   reply: Int? = {
-    if has_real {
-      mock.call_through(call, matches, _ => real_reply)
-    } else {
+    if real is :absent {
       mock.call(call, matches)
+    } else {
+      mock.call_through(call, matches, _ => real.run())
     }
-  } catch _ {
-    none
+  } catch failure {
+    if failure is RealFailure(_) { real_reply } else { none }
   }
 
-  expect reply == model.call(call, has_real)
+  expect reply == model.call(call, has_real: real is not :absent)
 }
 
 fn play(seed: u64) -> Model {
@@ -167,7 +221,16 @@ fn play(seed: u64) -> Model {
     if step < first_wishes or rng.below(12) == 0 {
       add_to_both(edit mock, edit model, draw_wish(edit rng, model.wishes.size))
     } else if not is_careful or model.taker(call) is not none {
-      call_both(edit mock, edit model, call, has_real: is_careful or rng.below(2) == 0)
+      has_real = is_careful or rng.below(2) == 0
+      real: Real = if not has_real {
+        :absent
+      } else if rng.below(3) == 0 {
+        :breaks
+      } else {
+        :replies
+      }
+
+      call_both(edit mock, edit model, call, real)
     }
 
     takers = mock.log.map(entry => entry.expectation().map(id => Int(id.index)))
