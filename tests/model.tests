@@ -1,6 +1,6 @@
 // Compares a Mock with a slow model that's written from README.md. The model keeps no counts, works
 // everything out from its log, and calls none of the package's code.
-import doubles { Ending, Id, Mock, SetupError, Times }
+import doubles { Ending, Id, Mock, Obstacle, Problem, Refusal, SetupError, Times, UnexpectedCall }
 import random
 
 // With only three calls, patterns often overlap. A pattern is the list of calls that it matches.
@@ -31,7 +31,16 @@ fn Real.run(self) -> Int {
   if self is :breaks { fail RealFailure {} } else { real_reply }
 }
 
-type Model { wishes: List<Wish> = [], takers: List<Int?> = [] }
+type Model {
+  wishes: List<Wish> = [],
+
+  // These have an item for each call.
+  made: List<Letter> = [],
+  takers: List<Int?> = [],
+
+  // This has one for each call that was unexpected.
+  explanations: List<Text> = [],
+}
 
 fn Model.calls(self, wish: Int) -> Int { @takers.count(taker => taker == wish) }
 
@@ -90,11 +99,16 @@ fn Model.matching(self, role: Role, call: Letter) -> List<Int> {
     .filter(index => @wishes[index].role == role and @wishes[index].pattern.has(call))
 }
 
+fn Model.candidates(self, call: Letter) -> List<Int> {
+  forbidden = @matching(:forbidden, call)
+  if not forbidden.is_empty() { return forbidden }
+  expected = @matching(:expected, call)
+  if expected.is_empty() { @matching(:stub, call) } else { expected }
+}
+
 fn Model.taker(self, call: Letter) -> Int? {
   if not @matching(:forbidden, call).is_empty() { return none }
-  expected = @matching(:expected, call)
-  candidates = if expected.is_empty() { @matching(:stub, call) } else { expected }
-  candidates.first_where(index => @is_open(index))
+  @candidates(call).first_where(index => @is_open(index))
 }
 
 // Returns the reply, or none if the call is unexpected.
@@ -118,6 +132,7 @@ fn Model.call(edit self, call: Letter, has_real: Bool) -> Int? {
     }
   }
 
+  @made.push(call)
   @takers.push(taker)
   reply
 }
@@ -130,6 +145,119 @@ fn Model.should_pass(self) -> Bool {
     and every later in 0..takers.size {
       every sooner in 0..later { not @precedes(takers[later], takers[sooner]) }
     }
+}
+
+fn Model.is_short(self, index: Int) -> Bool { @calls(index) < @bounds(index).0 }
+
+// Whether it's short of calls, and nothing that comes before it is.
+fn Model.is_due(self, index: Int) -> Bool {
+  @is_short(index)
+    and every other in 0..index { not (@precedes(other, index) and @is_short(other)) }
+}
+
+// The reasons that a wish may give for refusing a call. Where several others are in its way, it may
+// name any of them.
+fn Model.obstacles(self, index: Int) -> List<Obstacle> {
+  if @wishes[index].role is :forbidden { return [:forbidden] }
+  if @calls(index) == @bounds(index).1 { return [:full] }
+  if @is_open(index) { return [:no_real_function] }
+
+  var obstacles = List<Obstacle>()
+  for other in 0..@wishes.size {
+    if @precedes(other, index) and @is_due(other) {
+      obstacles.push(:too_early(Id { index: other }))
+    }
+
+    if @precedes(index, other) and @calls(other) > 0 {
+      obstacles.push(:too_late(Id { index: other }))
+    }
+  }
+
+  obstacles
+}
+
+fn Model.label(self, index: Int) -> Text { "#{index + 1} {@wishes[index].pattern}" }
+
+fn calls_text(calls: Int) -> Text {
+  if calls == 1 { "1 call" } else { "{calls} calls" }
+}
+
+// Checks the refusals of the call that has just failed, and returns what its failure should say.
+fn Model.explain(edit self, call: Letter, refusals: [Refusal]) -> Text {
+  refusers: List<Int> = if @taker(call) is some(index) { [index] } else { @candidates(call) }
+  expect refusals.map(refusal => Int(refusal.expectation.index)) == refusers
+
+  var text = "call {@made.size}, {call}, was unexpected"
+  if refusers.is_empty() { text.add("\n  no pattern matched it") }
+  for refusal in refusals {
+    index = refusal.expectation.index
+    expect @obstacles(index).has(refusal.obstacle)
+    reason: Text = match refusal.obstacle {
+      :forbidden => "is forbidden"
+      :full => "allows no more than {calls_text(@bounds(index).1)}"
+      :too_early(other) => "had to wait for {@label(other.index)}"
+      :too_late(other) => "had to come before {@label(other.index)}"
+      :no_real_function => "passes it on, which takes call_through and a real function"
+    }
+
+    text.add("\n  {@label(index)} matched it, but {reason}")
+  }
+
+  @explanations.push(text)
+  for index in 0..@wishes.size {
+    if @is_due(index) { text.add("\n  the mock is waiting for {@label(index)}") }
+  }
+
+  text
+}
+
+fn Model.problems(self) -> List<Problem> {
+  var problems = List<Problem>()
+  for index, taker in @takers {
+    if taker is none { problems.push(:unexpected_call(index)) }
+  }
+
+  for index in 0..@wishes.size {
+    if @is_short(index) { problems.push(:too_few_calls(Id { index })) }
+  }
+
+  problems
+}
+
+fn Model.report(self) -> Text {
+  if @should_pass() { return "" }
+
+  var lines = copy @explanations
+  for index in 0..@wishes.size {
+    if not @is_short(index) { continue }
+    (least, most) = @bounds(index)
+    wanted = if most == Int.max_value() {
+      "at least {calls_text(least)}"
+    } else if most == least {
+      calls_text(most)
+    } else {
+      "{least} to {calls_text(most)}"
+    }
+
+    lines.push("{@label(index)} wanted {wanted}, and got {@calls(index)}")
+  }
+
+  lines.push(if @made.is_empty() { "there were no calls" } else { "the calls were:" })
+  for index, taker in @takers {
+    fate = if taker is some(wish) { "went to #{wish + 1}" } else { "was unexpected" }
+    lines.push("  {index + 1}. {@made[index]} {fate}")
+  }
+
+  lines.join("\n")
+}
+
+fn Model.calls_to(self, wish: Int) -> List<Letter> {
+  var calls = List<Letter>()
+  for index, taker in @takers {
+    if taker == wish { calls.push(@made[index]) }
+  }
+
+  calls
 }
 
 fn draw_wish(edit rng: random.Rng, existing: Int) -> Wish {
@@ -197,6 +325,7 @@ fn add_to_both(edit mock: Subject, edit model: Model, wish: Wish) {
 }
 
 fn call_both(edit mock: Subject, edit model: Model, call: Letter, real: Real) {
+  var said = ""
   reply: Int? = {
     if real is :absent {
       mock.call(call, matches)
@@ -204,10 +333,14 @@ fn call_both(edit mock: Subject, edit model: Model, call: Letter, real: Real) {
       mock.call_through(call, matches, _ => real.run())
     }
   } catch failure {
+    if failure is UnexpectedCall(unexpected) { said = unexpected.explanation }
     if failure is RealFailure(_) { real_reply } else { none }
   }
 
   expect reply == model.call(call, has_real: real is not :absent)
+  if mock.log[mock.log.size - 1].outcome is :unexpected(refusals) {
+    expect said == model.explain(call, refusals)
+  }
 }
 
 fn play(seed: u64) -> Model {
@@ -236,7 +369,12 @@ fn play(seed: u64) -> Model {
     takers = mock.log.map(entry => entry.expectation().map(id => Int(id.index)))
     expect takers == model.takers
     expect (mock.verify() succeeds) == model.should_pass()
-    expect (mock.report() == "") == model.should_pass()
+    expect mock.report() == model.report()
+    expect mock.problems() == model.problems()
+    expect mock.calls() == model.made
+    for index in 0..model.wishes.size {
+      expect mock.calls_to(Id { index }) == model.calls_to(index)
+    }
   }
 
   model
