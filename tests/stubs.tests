@@ -1,4 +1,6 @@
 import doubles { Mock, UnexpectedCall }
+import sim
+import tasks
 import ./shop { Gateway, matches, send }
 
 test "a stub gives its replies in order, and then repeats the last" {
@@ -30,6 +32,17 @@ test "an unexpected call fails, is logged and uses up no reply" {
   expect gateway.call(:balance, matches) == :cents(1)
   expect gateway.calls() == [:refund(5), :balance]
   expect gateway.log.map(entry => entry.expectation()) == [none, id]
+}
+
+test "calls_to doesn't answer for an id that the mock doesn't have" {
+  var gateway = Gateway.new(), other = Gateway.new()
+  gateway.stub(:anything, [:ok])
+  known = other.stub(:anything, [:ok])
+  unknown = other.stub(:anything, [:ok])
+  expect tasks.isolated(() => gateway.calls_to(known).size) == 0
+
+  sim.allow_panics(1)
+  expect tasks.isolated(() => gateway.calls_to(unknown).size) fails tasks.StopReport { .. }
 }
 
 test "a stub with no replies is refused" {
