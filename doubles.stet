@@ -349,6 +349,8 @@ pub fn Mock.problems(self) -> List<Problem> {
   }
 
   for index, tally in @tallies {
+    // Every problem has been listed once, apart from those of the expectations that are still
+    // ahead.
     invariant every problem: Problem {
       is_ahead = problem is :too_few_calls(id) and id.index >= index
       problems.count_of(problem) == if not is_ahead and @has_problem(problem) { 1 } else { 0 }

@@ -18,8 +18,6 @@ pub fn awaited(tallies: [Tally]) -> List<Id?> {
 
     var unmet: Id? = none
     for earlier in tally.after {
-      invariant unmet is none
-
       unmet = found[earlier.index]
       if unmet is none and not tallies[earlier.index].is_met() { unmet = earlier }
       if unmet is not none { break }
@@ -43,9 +41,8 @@ pub fn overtakers(tallies: [Tally]) -> List<Id?> {
     invariant is_marked_from(tallies, found, index)
 
     started = if tally.calls > 0 { Id { index } } else { found[index] else continue }
-    for at, earlier in tally.after {
+    for earlier in tally.after {
       invariant are_overtakers(tallies, found)
-      invariant every seen in tally.after[..at] { found[seen.index] is not none }
 
       proof chains_join(tallies, earlier.index, index, started.index)
       found[earlier.index] = started
