@@ -99,6 +99,7 @@ pub fn run_two_steps(
   calls_after: [Int],
   matching: Matching,
 ) -> (Id, Id) {
+  claim fails == (times.0.is_impossible() or times.1.is_impossible())
   claim if succeeds { all_come_first(mock.log, result.0, result.1) }
   claim if succeeds and mock.verify() succeeds {
     times.0.allows(mock.log.count(entry => entry.expectation() == result.0), 1)
