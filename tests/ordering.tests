@@ -85,3 +85,18 @@ test "a step comes after the one before it, even if that has already taken a cal
   expect send(edit gateway, [:charge(5), :refund(5), :charge(5)]) == [:ok, :ok, none]
   expect last_obstacles(gateway) == [:too_late(refund)]
 }
+
+test "a stub that's named in an order closes, and leaves the call to the next stub that matches" {
+  var gateway = Gateway.new()
+  before = gateway.stub(:exactly(:balance), [:cents(0)])
+  charge = gateway.expect_calls(:exactly(:charge(5)), [:ok], after: [before])
+  expect send(edit gateway, [:balance, :charge(5)]) == [:cents(0), :ok]
+
+  var alone = copy gateway
+  expect send(edit alone, [:balance]) == [none]
+  expect last_obstacles(alone) == [:too_late(charge)]
+
+  gateway.stub(:anything, [:cents(5)])
+  expect send(edit gateway, [:balance]) == [:cents(5)]
+  expect gateway.verify() succeeds
+}
