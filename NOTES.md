@@ -6,6 +6,10 @@
   No call returns a pair. To keep the mock as it was, copy it first.
 - "A failure" is taken to mean that the call was unexpected. An error that the dependency itself
   gives, such as a declined card, is one of the cases of the test's reply type.
+- Is naming a stub in an `after` a "required order"? The stub closes once the later expectation has
+  begun, but another stub that matches may then answer, and verification passes. That follows
+  README.md's matching rule, so rule 4 below is read as being about expectations. To make such a
+  call unexpected, use `expect_calls` with `times: :any_number` in place of the first stub.
 
 ## Rules that must always hold
 1. Verification passes exactly when every expectation got its calls, in any required order, and no
@@ -16,6 +20,9 @@
    covers for one that does.
 5. Replies come in the order that they were scripted, and none is skipped.
 6. A spy calls the real function once for each call, and passes on its reply or failure unchanged.
+7. A mock holds just what the test asked for. No setup call loses or changes a pattern, a reply, a
+   count, an ending or an order.
+8. An explanation is true, and leaves out no problem. `calls` and `calls_to` leave out no call.
 
 ## Other rules
 - Stubs, expectations and forbidden patterns can be added after calls have begun. They apply only to
@@ -26,5 +33,10 @@
   doesn't keep the failure.
 - A setup call that fails changes nothing.
 - An id from another mock is only noticed if it's out of range.
+- An unexpected call gets one reason from each expectation of the strictest kind that matched it.
+  Being forbidden comes before being full, and that before being out of order. If the rule did pick
+  an expectation, and there was no real function to pass the call to, that's the only reason given.
+- A call that's too early is told of an expectation that isn't itself waiting. Its failure, like any
+  unexpected call's, also names each one that's short of calls and isn't waiting for another.
 - Reports number calls and expectations from 1. `Id.index` and a problem's index start at 0.
 - Reports leave out replies, so that a reply type needn't be printable.

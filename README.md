@@ -127,19 +127,36 @@ test "each word is measured once" {
 
 ## What's proved
 
+- Each setup call adds just what you asked for: its pattern, replies, count, ending and order, with
+  the defaults above. `expect_next` comes after the expectation that was added last, even if that's
+  optional or has taken calls. Nothing else in the mock changes.
+- A setup call fails exactly when it would have no reply to give, its count is impossible, or it
+  comes after an id that's out of range. It then changes nothing.
 - `verify` passes, and `report` and `problems` are empty, exactly when the log has no unexpected
   call, gives each expectation a number of calls within its count, and keeps the required order.
 - Each call goes where the matching rule says, and is logged once. What's logged never changes.
-- An unexpected call fails, and changes nothing but the log.
+- An unexpected call fails, and changes nothing but the log. Its entry has a true reason from each
+  expectation of the strictest kind that matched. If it only lacked a real function, it has just
+  that reason.
 - No expectation ever takes too many calls, or one that's too early or too late.
 - An expectation's nth call gets its nth reply, and after the last, what its ending says.
 - A spy runs the real function once for each call, and a mock once for each call that it passes on.
-  Both return its reply, and fail if it fails.
+  Both return its reply or its failure unchanged.
+- `problems` has each unexpected call and each expectation that's short of calls once, and nothing
+  else. `calls` has every call and `calls_to` every call that one expectation took, oldest first,
+  including those that were passed on.
+- A mock's `call`, `call_through`, `verify` and `report` don't panic, unless your own code does.
 
 The generic code is proved with Int for calls, replies and patterns, and with closures that stand for
 any `matches` and any real function (proved.stet).
 
-The rest is only tested: that the setup calls store the pattern, replies, count and order that you
-asked for, which problems and reasons a report gives, `calls`, `calls_to` and the predicates in
-`args`. The tests also compare the mock with a slow model on generated setups and calls. That an id
-given to `calls_to` is in range is checked at run time.
+The proofs stop at the data. These are only tested:
+
+- The words of a report and of a failure: that they give every problem and reason, and name all that
+  the mock is waiting for.
+- The order of problems and of reasons, and which reason is given when several are true.
+- The predicates in `args`.
+
+A slow model (tests/model.tests) is compared with the mock on generated setups and calls, down to
+the whole text of each report and each unexpected call's failure. That an id given to `calls_to` is
+in range is checked at run time.
