@@ -1,4 +1,4 @@
-import doubles { Id, NotVerified, Times, UnexpectedCall }
+import doubles { Id, Mock, NotVerified, Times, UnexpectedCall }
 import ./shop { Gateway, Reply, matches, send }
 
 test "a mock that's satisfied has nothing to report" {
@@ -149,4 +149,25 @@ test "a long explanation leaves nothing out" {
     and "{failure}" == unexpected + waiting
   report = "{unexpected}{shortfalls}\nthe calls were:\n  1. balance was unexpected"
   expect gateway.verify() fails NotVerified(failure) and "{failure}" == report
+}
+
+test "a call or a pattern that's plain text is quoted, so a space or a line break in it shows" {
+  var lookup = Mock<Text, Int, Text>.new()
+  lookup.expect_calls("ann", [1])
+  lookup.forbid("")
+  for name in ["ann ", "", "bo\ncy"] { expect lookup.call(name, doubles.equal) fails _ }
+
+  expect lookup.report() == """
+    call 1, "ann ", was unexpected
+      no pattern matched it
+    call 2, "", was unexpected
+      #2 "" matched it, but is forbidden
+    call 3, "bo\\ncy", was unexpected
+      no pattern matched it
+    #1 "ann" wanted 1 call, and got 0
+    the calls were:
+      1. "ann " was unexpected
+      2. "" was unexpected
+      3. "bo\\ncy" was unexpected
+    """
 }
