@@ -39,4 +39,6 @@
 - A call that's too early is told of an expectation that isn't itself waiting. Its failure, like any
   unexpected call's, also names each one that's short of calls and isn't waiting for another.
 - Reports number calls and expectations from 1. `Id.index` and a problem's index start at 0.
+- A call or a pattern that's text or a Char is quoted and escaped, as it would be inside a variant.
+  A type with its own `Shown` text is printed as it chooses, line breaks included.
 - Reports leave out replies, so that a reply type needn't be printable.

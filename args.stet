@@ -3,6 +3,8 @@
 
 pub module
 
+import ./quoting { as_written }
+
 // For any type that can be compared with ==.
 pub type Value<T: Owned + Equal> = anything | equal_to(T) | one_of(List<T>) | none_of(List<T>)
 
@@ -89,7 +91,4 @@ Wording is Shown {
   }
 }
 
-// Printing the values as a list puts quotes around text, so that a stray space can be seen.
-fn written<T: Shown>(name: Str, values: [T]) -> Text {
-  "{name}({"{values}".trim_prefix("[").trim_suffix("]")})"
-}
+fn written<T: Shown>(name: Str, values: [T]) -> Text { "{name}({as_written(values)})" }

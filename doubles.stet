@@ -7,6 +7,7 @@ part explain
 
 import ./count { calls_text, count_for }
 import ./order { comes_before, is_ready, points_backward }
+import ./quoting { as_written }
 import ./rule { Kind, Tally }
 import ./script { Script }
 import ./spy

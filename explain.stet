@@ -15,7 +15,7 @@ pub fn Mock.report(self) -> Text {
   lines.push(if @log.is_empty() { "there were no calls" } else { "the calls were:" })
   for index, entry in @log {
     fate = if entry.expectation() is some(id) { "went to {id}" } else { "was unexpected" }
-    lines.push("  {index + 1}. {entry.call} {fate}")
+    lines.push("  {index + 1}. {as_written([entry.call])} {fate}")
   }
 
   lines.join("\n")
@@ -49,7 +49,7 @@ fn Mock.explain_unexpected(self, index: Int) -> Text {
   entry = @log[index]
   :unexpected(refusals) = entry.outcome else panic("only an unexpected call is explained")
 
-  var text = "call {index + 1}, {entry.call}, was unexpected"
+  var text = "call {index + 1}, {as_written([entry.call])}, was unexpected"
   if refusals.is_empty() { text.add("\n  no pattern matched it") }
   for refusal in refusals {
     text.add("\n  {@label(refusal.expectation)} matched it, but {@explain_refusal(refusal)}")
@@ -68,4 +68,4 @@ fn Mock.explain_refusal(self, refusal: Refusal) -> Text {
   }
 }
 
-fn Mock.label(self, id: Id) -> Text { "{id} {@expectations[id.index].pattern}" }
+fn Mock.label(self, id: Id) -> Text { "{id} {as_written([@expectations[id.index].pattern])}" }
