@@ -131,7 +131,7 @@ test "each word is measured once" {
   the defaults above. `expect_next` comes after the expectation that was added last, even if that's
   optional or has taken calls. Nothing else in the mock changes.
 - A setup call fails exactly when it would have no reply to give, its count is impossible, or it
-  comes after an id that's out of range. It then changes nothing.
+  comes after an id that's out of range. Its error says which, and it changes nothing.
 - `verify` passes, and `report` and `problems` are empty, exactly when the log has no unexpected
   call, gives each expectation a number of calls within its count, and keeps the required order.
 - Each call goes where the matching rule says, and is logged once. What's logged never changes.
@@ -145,7 +145,8 @@ test "each word is measured once" {
 - `problems` has each unexpected call and each expectation that's short of calls once, and nothing
   else. `calls` has every call and `calls_to` every call that one expectation took, oldest first,
   including those that were passed on.
-- A mock's `call`, `call_through`, `verify` and `report` don't panic, unless your own code does.
+- Setting a mock up, calling a mock or a spy, and checking either one don't panic, unless your own
+  code does or you give `calls_to` an id that's out of range.
 
 The generic code is proved with Int for calls, replies and patterns, and with closures that stand for
 any `matches` and any real function (proved.stet).

@@ -132,6 +132,8 @@ pub fn Mock.stub(
       and @tallies[result.index].after.is_empty()
   }
 
+  claim never panics
+
   @add(:stub, pattern, Script { replies, ending }, :any_number, after: [])
 }
 
@@ -163,6 +165,8 @@ pub fn Mock.expect_calls(
       and @tallies[result.index].after == after
   }
 
+  claim never panics
+
   @add(:expected, pattern, Script { replies, ending }, times, after)
 }
 
@@ -175,7 +179,14 @@ pub fn Mock.expect_next(
   ending: Ending = :repeat_last,
 ) -> ignorable Id fails SetupError {
   claim fails == (times.is_impossible() or lacks_replies(old replies.size, times, ending))
-  claim if fails { identical(self, old self) }
+  claim if fails error {
+    identical(self, old self) and match error {
+      :no_replies => lacks_replies(old replies.size, times, ending)
+      :impossible_count => times.is_impossible()
+      :unknown_expectation(_) => false
+    }
+  }
+
   claim if succeeds {
     @has_added(old self, result, :expected, old pattern)
       and @has_script(result, old replies, times, ending)
@@ -184,6 +195,8 @@ pub fn Mock.expect_next(
           == (old self).is_latest_expectation(index)
       }
   }
+
+  claim never panics
 
   var after = List<Id>()
   if @tallies.find_last_where(tally => tally.kind is :expected) is some(index) {
@@ -197,6 +210,7 @@ pub fn Mock.expect_next(
 pub fn Mock.forbid(edit self, take pattern: Pattern) -> ignorable Id {
   claim @has_added(old self, result, :forbidden, old pattern)
   claim @tallies[result.index].count.least == 0 and @tallies[result.index].after.is_empty()
+  claim never panics
 
   no_script = Script<Reply> { replies: [], ending: :repeat_last }
   @add(:forbidden, pattern, no_script, :exactly(0), after: []) catch _ {
@@ -339,6 +353,8 @@ pub fn Mock.problems(self) -> List<Problem> {
     result.count_of(problem) == if @has_problem(problem) { 1 } else { 0 }
   }
 
+  claim never panics
+
   var problems = List<Problem>()
   for index, entry in @log {
     invariant every problem: Problem {
@@ -367,6 +383,7 @@ pub fn Mock.problems(self) -> List<Problem> {
 pub fn Mock.calls(self) -> List<Call> {
   claim result.size == @log.size
   claim every index, entry in @log { identical(result[index], entry.call) }
+  claim never panics
 
   @log.map(entry => entry.call)
 }
@@ -380,6 +397,7 @@ pub fn Mock.calls_to(self, id: Id) -> List<Call> {
 
   claim result.size == calls_taken(@log, id.index)
   claim identical(result, taken.map(entry => entry.call))
+  claim never panics
 
   @log.filter(entry => entry.expectation() == id).map(entry => entry.call)
 }

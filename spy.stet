@@ -24,6 +24,8 @@ pub fn Spy.call<Call: Owned + Copy, Reply: Owned + Copy, E>(
   take call: Call,
   real: fn(Call) -> Reply fails E,
 ) -> Reply fails E {
+  claim never panics
+
   reply = real(call) catch failure {
     @log.push(Recording { call, observed: :failed })
     fail failure
@@ -37,6 +39,7 @@ pub fn Spy.call<Call: Owned + Copy, Reply: Owned + Copy, E>(
 pub fn Spy.calls(self) -> List<Call> {
   claim result.size == @log.size
   claim every index, recording in @log { identical(result[index], recording.call) }
+  claim never panics
 
   @log.map(recording => recording.call)
 }
