@@ -100,3 +100,12 @@ test "a stub that's named in an order closes, and leaves the call to the next st
   expect send(edit gateway, [:balance]) == [:cents(5)]
   expect gateway.verify() succeeds
 }
+
+test "coming after a stub or a forbidden pattern doesn't wait for a call to it" {
+  var gateway = Gateway.new()
+  balance = gateway.stub(:exactly(:balance), [:cents(0)])
+  ban = gateway.forbid(:charge_over(5))
+  gateway.expect_calls(:exactly(:charge(5)), [:ok], after: [each(balance, ban)])
+  expect send(edit gateway, [:charge(5)]) == [:ok]
+  expect gateway.verify() succeeds
+}

@@ -1,4 +1,4 @@
-import doubles { UnexpectedCall }
+import doubles { Refusal, UnexpectedCall }
 import ./shop { Call, Gateway, Reply, matches, send }
 
 data NoSuchCharge {}
@@ -61,4 +61,13 @@ test "a call that's to be passed on is unexpected if there's no real function" {
   gateway.stub(:anything, [:ok])
   expect send(edit gateway, [:balance, :balance]) == [:busy, none]
   expect gateway.report().contains("#1 anything matched it, but passes it on")
+}
+
+test "a call that only lacks a real function isn't blamed on an expectation that's full" {
+  var gateway = Gateway.new()
+  gateway.expect_calls(:anything, [:busy])
+  rest = gateway.expect_calls(:anything, [], ending: :pass_on)
+  expect send(edit gateway, [:balance, :balance]) == [:busy, none]
+  expect gateway.log[1].outcome
+    == :unexpected([Refusal { expectation: rest, obstacle: :no_real_function }])
 }
