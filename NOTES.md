@@ -1,6 +1,11 @@
 # Notes
 
 ## Open questions about the spec
+- Should an id from another mock be refused? It's only noticed if it's out of range, and otherwise
+  names whatever is at that position in this mock. So a mailer's receipt with `after: [charge]`,
+  where charge is a gateway's id, can be sent first, and both mocks verify. A plain value has no
+  identity to check. An `Id` that's generic in the pattern type would catch mocks of different
+  types, but would change `Id`, `Problem`, `Refusal` and `Outcome` for every user.
 - "Each call returns a reply or a failure, along with the updated mock." A call edits the mock that
   it's given (`edit`), which is how Stet threads a value, and the edit stays when the call fails.
   No call returns a pair. To keep the mock as it was, copy it first.
@@ -10,6 +15,17 @@
   begun, but another stub that matches may then answer, and verification passes. That follows
   README.md's matching rule, so rule 4 below is read as being about expectations. To make such a
   call unexpected, use `expect_calls` with `times: :any_number` in place of the first stub.
+  Nor does coming after a stub wait for a call to it, since a stub needs none. The alternative to
+  both is a `SetupError` for an `after` that names a stub or a forbidden pattern.
+- Should a call that only lacks a real function also be told why earlier expectations refused it?
+  It isn't, since `call_through` would have taken it. But if the mistake was one call too many, the
+  explanation doesn't mention the expectation that's full.
+- Should a report be shortened? It's complete (rule 8), so it grows with the unexpected calls times
+  the expectations that match each. If code skips the first of 4,001 steps that alternate between
+  two patterns, and swallows each failure, the report is about 370 MB and takes 1 GB to make.
+- Does "any function" need predicates on bytes and optionals? A `Value` of either can't be printed,
+  so it can't be in a pattern unless the argument is wrapped in a `data` record. Stet allows `Value`
+  only one way to print, so the alternative is a separate predicate type for each.
 
 ## Rules that must always hold
 1. Verification passes exactly when every expectation got its calls, in any required order, and no
@@ -32,7 +48,6 @@
 - A call that's passed on counts even if the real function fails. The log says that it failed, and
   doesn't keep the failure.
 - A setup call that fails changes nothing.
-- An id from another mock is only noticed if it's out of range.
 - An unexpected call gets one reason from each expectation of the strictest kind that matched it.
   Being forbidden comes before being full, and that before being out of order. If the rule did pick
   an expectation, and there was no real function to pass the call to, that's the only reason given.

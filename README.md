@@ -72,7 +72,9 @@ stub with no replies, fails with a `SetupError`.
 - **`times:`** is `:exactly(n)`, `:at_least(n)`, `:at_most(n)`, `:between(least, most)` or
   `:any_number`. With it, replies may be left over.
 - **`after: [a, b]`** means that a and b get all their calls before this gets its first. Order
-  carries through a chain, even if an optional step in it is skipped.
+  carries through a chain, even if an optional step in it is skipped. A stub needs no calls, so
+  nothing waits for one. Only name ids from the same mock: another's may be taken for one of its
+  own, with no error. To order calls to two dependencies, put both behind one mock.
 - **`ending:`** says what a stub or an expectation does when its replies run out: `:repeat_last`
   (the default), `:start_over`, or `:pass_on` to the real function. Without `times:`, an expectation
   that passes on wants one call more than it has replies.
@@ -153,10 +155,10 @@ any `matches` and any real function (proved.stet).
 
 The proofs stop at the data. These are only tested:
 
-- The words of a report and of a failure: that they give every problem and reason, and name all that
-  the mock is waiting for.
+- The words of a report and of a failure: that they give every problem and reason, name all that the
+  mock is waiting for, and quote text.
 - The order of problems and of reasons, and which reason is given when several are true.
-- The predicates in `args`.
+- The predicates in `args`, and `equal`.
 
 A slow model (tests/model.tests) is compared with the mock on generated setups and calls, down to
 the whole text of each report and each unexpected call's failure. That an id given to `calls_to` is
