@@ -6,26 +6,6 @@
   where charge is a gateway's id, can be sent first, and both mocks verify. A plain value has no
   identity to check. An `Id` that's generic in the pattern type would catch mocks of different
   types, but would change `Id`, `Problem`, `Refusal` and `Outcome` for every user.
-- "Each call returns a reply or a failure, along with the updated mock." A call edits the mock that
-  it's given (`edit`), which is how Stet threads a value, and the edit stays when the call fails.
-  No call returns a pair. To keep the mock as it was, copy it first.
-- "A failure" is taken to mean that the call was unexpected. An error that the dependency itself
-  gives, such as a declined card, is one of the cases of the test's reply type.
-- Is naming a stub in an `after` a "required order"? The stub closes once the later expectation has
-  begun, but another stub that matches may then answer, and verification passes. That follows
-  README.md's matching rule, so rule 4 below is read as being about expectations. To make such a
-  call unexpected, use `expect_calls` with `times: :any_number` in place of the first stub.
-  Nor does coming after a stub wait for a call to it, since a stub needs none. The alternative to
-  both is a `SetupError` for an `after` that names a stub or a forbidden pattern.
-- Should a call that only lacks a real function also be told why earlier expectations refused it?
-  It isn't, since `call_through` would have taken it. But if the mistake was one call too many, the
-  explanation doesn't mention the expectation that's full.
-- Should a report be shortened? It's complete (rule 8), so it grows with the unexpected calls times
-  the expectations that match each. If code skips the first of 4,001 steps that alternate between
-  two patterns, and swallows each failure, the report is about 370 MB and takes 1 GB to make.
-- Does "any function" need predicates on bytes and optionals? A `Value` of either can't be printed,
-  so it can't be in a pattern unless the argument is wrapped in a `data` record. Stet allows `Value`
-  only one way to print, so the alternative is a separate predicate type for each.
 
 ## Rules that must always hold
 1. Verification passes exactly when every expectation got its calls, in any required order, and no
@@ -38,9 +18,19 @@
 6. A spy calls the real function once for each call, and passes on its reply or failure unchanged.
 7. A mock holds just what the test asked for. No setup call loses or changes a pattern, a reply, a
    count, an ending or an order.
-8. An explanation is true, and leaves out no problem. `calls` and `calls_to` leave out no call.
+8. An explanation is true, and every problem and reason is either spelled out or counted, exactly
+   once. `log` and `problems` hold them all, and `calls` and `calls_to` leave out no call.
 
 ## Other rules
+- A call edits the mock that it's given, and the edit stays when the call fails. No call returns a
+  pair. To keep the mock as it was, copy it first.
+- A call's failure means that it was unexpected. An error that the dependency itself gives, such as
+  a declined card, is one of the cases of the test's reply type.
+- An `after` may name a stub or a forbidden pattern, and doesn't wait for a call to it. The stub
+  closes once the later expectation has begun, but another stub that matches may then answer, so
+  rule 4 is about expectations. To make such a call unexpected, use `expect_calls` with
+  `times: :any_number` in place of the first stub.
+- `Value` has no predicates for bytes or optionals. Such an argument goes in a `data` record.
 - Stubs, expectations and forbidden patterns can be added after calls have begun. They apply only to
   later calls.
 - `expect_calls` with no replies and no `times:` wants no calls. Like `:exactly(0)`, it keeps stubs
@@ -51,6 +41,12 @@
 - An unexpected call gets one reason from each expectation of the strictest kind that matched it.
   Being forbidden comes before being full, and that before being out of order. If the rule did pick
   an expectation, and there was no real function to pass the call to, that's the only reason given.
+- Up to five reasons are all spelled out. Of more, an explanation gives that of the last-added
+  expectation that's full or too late, and that of the first-added with any other reason, in the
+  order that they were added. A last line counts the rest.
+- A report lists each expectation that's short of calls and isn't waiting for another. Up to five
+  that are short and waiting are listed among them. More are all replaced by one line, which comes
+  after the last that's listed, and counts them.
 - A call that's too early is told of an expectation that isn't itself waiting. Its failure, like any
   unexpected call's, also names each one that's short of calls and isn't waiting for another.
 - Reports number calls and expectations from 1. `Id.index` and a problem's index start at 0.
