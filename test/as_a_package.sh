@@ -1,0 +1,44 @@
+#!/bin/sh
+# Uses the package from another project. Stet lets a user do less with a package's types than the
+# tests in tests/ can, so only this notices when one can no longer be printed or used as a key.
+set -e
+package=$PWD
+project=$(mktemp -d)
+trap 'rm -rf "$project"' EXIT
+cd "$project"
+stet new . package empty --name user
+stet add "$package" me/doubles
+
+cat > user.tests <<'END'
+import me/doubles { Mock }
+
+test "ids, problems and reasons can be printed, and used as keys" {
+  var mock = Mock<Text, Int, Text>.new()
+  open = mock.expect_next("open", [1], times: :at_least(1))
+  read = mock.expect_next("read", [1])
+  mock.stub("seek", [], ending: :pass_on)
+  mock.forbid("close")
+  expect read.index == 1 and Set.of([open, read, open]).size == 2
+  expect mock.call("read", doubles.equal) fails _
+  expect "{mock.problems()}" == "[unexpected_call(0), too_few_calls(#1), too_few_calls(#2)]"
+  expect Set.of(mock.problems()).size == 3
+
+  for call in ["open", "read", "read", "open", "seek", "close"] {
+    _ = mock.call(call, doubles.equal) catch _ { 0 }
+  }
+
+  var printed = List<Text>()
+  for entry in mock.log {
+    if entry.outcome is :unexpected([refusal]) { printed.push("{refusal}") }
+  }
+
+  expect printed == [
+    `Refusal { expectation: #2, obstacle: too_early(#1) }`,
+    `Refusal { expectation: #2, obstacle: full }`,
+    `Refusal { expectation: #1, obstacle: too_late(#2) }`,
+    `Refusal { expectation: #3, obstacle: no_real_function }`,
+    `Refusal { expectation: #4, obstacle: forbidden }`,
+  ]
+}
+END
+stet test user.tests
