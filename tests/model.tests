@@ -1,5 +1,5 @@
 // Compares a Mock with a slow model that's written from README.md. The model keeps no counts, works
-// everything out from its log, and calls none of the package's code.
+// everything out from its log, and calls none of the package's code, except to come by ids.
 import doubles { Ending, Id, Mock, Obstacle, Problem, Refusal, SetupError, Times, UnexpectedCall }
 import random
 
@@ -9,6 +9,16 @@ type Subject = Mock<Letter, Int, List<Letter>>
 
 fn matches(pattern: List<Letter>, call: Letter) -> Bool { pattern.has(call) }
 
+// What an id was given for.
+data Named { index: Int, pattern: List<Letter> }
+
+// Any mock with this pattern at this position gives the same id.
+fn Named.id(self) -> Id {
+  var mock = Subject.new()
+  for _ in 0..@index { mock.forbid([]) }
+  mock.forbid(@pattern)
+}
+
 type Role = stub | expected | forbidden
 
 data Wish {
@@ -17,7 +27,7 @@ data Wish {
   replies: List<Int> = [],
   ending: Ending = :repeat_last,
   times: Times = :any_number,
-  after: List<Int> = [],
+  after: List<Named> = [],
   is_next: Bool = false,  // It's added by expect_next, which works out `after` for itself.
 }
 
@@ -32,7 +42,9 @@ fn Real.run(self) -> Int {
 }
 
 type Model {
+  // These have an item for each wish.
   wishes: List<Wish> = [],
+  ids: List<Id> = [],
 
   // These have an item for each call.
   made: List<Letter> = [],
@@ -70,20 +82,26 @@ fn Model.add(edit self, take wish: Wish) -> List<SetupError> {
     mistakes.push(:no_replies)
   }
 
-  for index in wish.after {
-    if index >= @wishes.size { mistakes.push(:unknown_expectation(Id { index })) }
+  for named in wish.after {
+    if named.index >= @wishes.size { mistakes.push(:unknown_expectation(named.id())) }
   }
 
   for index, earlier in @wishes {
-    if wish.is_next and earlier.role is :expected { wish.after = [index] }
+    if wish.is_next and earlier.role is :expected {
+      wish.after = [Named { index, pattern: earlier.pattern }]
+    }
   }
 
-  if mistakes.is_empty() { @wishes.push(wish) }
+  if mistakes.is_empty() {
+    @ids.push(Named { index: @wishes.size, pattern: wish.pattern }.id())
+    @wishes.push(wish)
+  }
+
   mistakes
 }
 
 fn Model.precedes(self, first: Int, second: Int) -> Bool {
-  @wishes[second].after.any(earlier => earlier == first or @precedes(first, earlier))
+  @wishes[second].after.any(earlier => earlier.index == first or @precedes(first, earlier.index))
 }
 
 fn Model.is_open(self, index: Int) -> Bool {
@@ -164,13 +182,9 @@ fn Model.obstacles(self, index: Int) -> List<Obstacle> {
 
   var obstacles = List<Obstacle>()
   for other in 0..@wishes.size {
-    if @precedes(other, index) and @is_due(other) {
-      obstacles.push(:too_early(Id { index: other }))
-    }
+    if @precedes(other, index) and @is_due(other) { obstacles.push(:too_early(@ids[other])) }
 
-    if @precedes(index, other) and @calls(other) > 0 {
-      obstacles.push(:too_late(Id { index: other }))
-    }
+    if @precedes(index, other) and @calls(other) > 0 { obstacles.push(:too_late(@ids[other])) }
   }
 
   obstacles
@@ -218,7 +232,7 @@ fn Model.problems(self) -> List<Problem> {
   }
 
   for index in 0..@wishes.size {
-    if @is_short(index) { problems.push(:too_few_calls(Id { index })) }
+    if @is_short(index) { problems.push(:too_few_calls(@ids[index])) }
   }
 
   problems
@@ -260,7 +274,8 @@ fn Model.calls_to(self, wish: Int) -> List<Letter> {
   calls
 }
 
-fn draw_wish(edit rng: random.Rng, existing: Int) -> Wish {
+fn draw_wish(edit rng: random.Rng, wishes: [Wish]) -> Wish {
+  existing = wishes.size
   var pattern = [Letter.all[rng.below(3)]].list()
   if rng.below(3) == 0 { pattern.push(Letter.all[rng.below(3)]) }
   if rng.below(12) == 0 { return Wish { role: :forbidden, pattern } }
@@ -292,12 +307,15 @@ fn draw_wish(edit rng: random.Rng, existing: Int) -> Wish {
     return Wish { role: :expected, pattern, replies, ending, times, is_next: true }
   }
 
-  var after = List<Int>()
-  for earlier in 0..existing {
-    if rng.below(3) == 0 { after.push(earlier) }
+  var after = List<Named>()
+  for index, earlier in wishes {
+    if rng.below(3) == 0 { after.push(Named { index, pattern: earlier.pattern }) }
   }
 
-  if rng.below(30) == 0 { after.push(existing + rng.below(2)) }
+  if rng.below(30) == 0 {
+    after.push(Named { index: existing + rng.below(2), pattern })
+  }
+
   rng.shuffle(edit after)
   Wish { role: :expected, pattern, replies, ending, times, after }
 }
@@ -308,8 +326,7 @@ fn add_to_mock(edit mock: Subject, wish: Wish) -> Id {
     :stub => mock.stub(pattern, replies, ending)
     :forbidden => mock.forbid(pattern)
     :expected if is_next => mock.expect_next(pattern, replies, times, ending)
-    :expected =>
-      mock.expect_calls(pattern, replies, times, ending, after.map(index => Id { index }))
+    :expected => mock.expect_calls(pattern, replies, times, ending, after.map(named => named.id()))
   }
 }
 
@@ -352,7 +369,7 @@ fn play(seed: u64) -> Model {
   for step in 0..first_wishes + 14 {
     call = Letter.all[rng.below(3)]
     if step < first_wishes or rng.below(12) == 0 {
-      add_to_both(edit mock, edit model, draw_wish(edit rng, model.wishes.size))
+      add_to_both(edit mock, edit model, draw_wish(edit rng, model.wishes))
     } else if not is_careful or model.taker(call) is not none {
       has_real = is_careful or rng.below(2) == 0
       real: Real = if not has_real {
@@ -372,9 +389,7 @@ fn play(seed: u64) -> Model {
     expect mock.report() == model.report()
     expect mock.problems() == model.problems()
     expect mock.calls() == model.made
-    for index in 0..model.wishes.size {
-      expect mock.calls_to(Id { index }) == model.calls_to(index)
-    }
+    for index, id in model.ids { expect mock.calls_to(id) == model.calls_to(index) }
   }
 
   model

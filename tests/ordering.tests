@@ -1,5 +1,5 @@
-import doubles { Id, Obstacle }
-import ./shop { Gateway, send }
+import doubles { Obstacle }
+import ./shop { Gateway, id_from_elsewhere, send }
 
 // Why each expectation that matched the latest call refused it.
 fn last_obstacles(gateway: Gateway) -> List<Obstacle> {
@@ -61,7 +61,7 @@ test "a sequence can use one pattern twice, and leaves out stubs and forbidden c
 
 test "an expectation can't come after itself, or after one that doesn't exist" {
   var gateway = Gateway.new()
-  unknown = Id { index: each(0, 7) }
+  unknown = id_from_elsewhere(each(0, 7))
   expect gateway.expect_calls(:anything, [:ok], after: [unknown]) fails :unknown_expectation(_)
   expect gateway == Gateway.new()
 }

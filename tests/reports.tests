@@ -1,5 +1,5 @@
 import doubles { Id, Mock, NotVerified, Times, UnexpectedCall }
-import ./shop { Gateway, Reply, matches, send }
+import ./shop { Gateway, Reply, id_from_elsewhere, matches, send }
 
 test "a mock that's satisfied has nothing to report" {
   var gateway = Gateway.new()
@@ -124,9 +124,9 @@ fn setup_failure(take replies: List<Reply>, times: Times, after: [Id]) -> Text {
 }
 
 test setup_failure {
-  [], :exactly(1), []                   => "the script has no reply to give"
-  [:ok], :between(2, 1), []             => "the least number of calls is more than the most"
-  [:ok], :exactly(1), [Id { index: 2 }] => "this mock has no expectation #3"
+  [], :exactly(1), []                        => "the script has no reply to give"
+  [:ok], :between(2, 1), []                  => "the least number of calls is more than the most"
+  [:ok], :exactly(1), [id_from_elsewhere(2)] => "this mock has no expectation #3"
 }
 
 // The model's runs are small, so they'd miss an explanation that's cut off at some length.

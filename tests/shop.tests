@@ -1,5 +1,5 @@
 // The calls, replies and patterns that the other tests share.
-import doubles { Mock }
+import doubles { Id, Mock }
 
 pub type Call = charge(Int) | refund(Int) | balance
 pub type Reply = ok | busy | cents(Int)
@@ -12,6 +12,13 @@ pub fn matches(pattern: Pattern, call: Call) -> Bool {
     :exactly(wanted) => call == wanted
     :charge_over(limit) => call is :charge(cents) and cents > limit
   }
+}
+
+// The id that another gateway gives for `:anything`, at this position.
+pub fn id_from_elsewhere(index: Size) -> Id {
+  var other = Gateway.new()
+  for _ in 0..index { other.forbid(:anything) }
+  other.forbid(:anything)
 }
 
 // Makes each call, as code that swallows failures would. An unexpected call's reply is none.
