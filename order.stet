@@ -1,25 +1,26 @@
 // Ordering between expectations. Each names those that it comes directly after, and they were all
-// added before it, so there are no cycles, and one pass over the list follows every chain.
+// added before it, so there are no cycles, and one pass over the list follows every chain. The
+// passes run for every call, so they give positions and not ids.
 
 part proofs/order
 
-import ./rule { Id, Tally }
+import ./rule { Tally }
 
 // For each expectation, one that has to come before it and is still short of calls, if there's any.
 // It picks one that isn't itself waiting, since that's the call that could have been made.
-pub fn awaited(tallies: [Tally]) -> List<Id?> {
+pub fn awaited(tallies: [Tally]) -> List<Size?> {
   proved require points_backward(tallies)
   claim result.size == tallies.size
   claim every index, found in result { is_awaited(tallies, index, found) }
 
-  var found = List<Id?>()
+  var found = List<Size?>()
   for tally in tallies {
     invariant every done, unmet in found { is_awaited(tallies, done, unmet) }
 
-    var unmet: Id? = none
+    var unmet: Size? = none
     for earlier in tally.after {
       unmet = found[earlier.index]
-      if unmet is none and not tallies[earlier.index].is_met() { unmet = earlier }
+      if unmet is none and not tallies[earlier.index].is_met() { unmet = earlier.index }
       if unmet is not none { break }
     }
 
@@ -30,21 +31,21 @@ pub fn awaited(tallies: [Tally]) -> List<Id?> {
 }
 
 // For each expectation, one that has to come after it and has already taken a call, if there's any.
-pub fn overtakers(tallies: [Tally]) -> List<Id?> {
+pub fn overtakers(tallies: [Tally]) -> List<Size?> {
   proved require points_backward(tallies)
   claim result.size == tallies.size
   claim every index, found in result { is_overtaker(tallies, index, found) }
 
-  var found = List<Id?>.filled(tallies.size, none)
+  var found = List<Size?>.filled(tallies.size, none)
   for index, tally in reverse tallies {
     // Marks only go to earlier expectations, so each has its own by the time that it's reached.
     invariant is_marked_from(tallies, found, index)
 
-    started = if tally.calls > 0 { Id { index } } else { found[index] else continue }
+    started = if tally.calls > 0 { index } else { found[index] else continue }
     for earlier in tally.after {
       invariant are_overtakers(tallies, found)
 
-      proof chains_join(tallies, earlier.index, index, started.index)
+      proof chains_join(tallies, earlier.index, index, started)
       found[earlier.index] = started
     }
   }
@@ -91,14 +92,14 @@ pub spec fn is_overtaken(tallies: [Tally], index: Int) -> Bool {
   any later, tally in tallies { comes_before(tallies, index, later) and tally.calls > 0 }
 }
 
-pub spec fn is_awaited(tallies: [Tally], index: Int, found: Id?) -> Bool {
-  id = found else return is_ready(tallies, index)
-  comes_before(tallies, id.index, index)
-    and tallies[id.index].calls < tallies[id.index].count.least
-    and is_ready(tallies, id.index)
+pub spec fn is_awaited(tallies: [Tally], index: Int, found: Size?) -> Bool {
+  earlier = found else return is_ready(tallies, index)
+  comes_before(tallies, earlier, index)
+    and tallies[earlier].calls < tallies[earlier].count.least
+    and is_ready(tallies, earlier)
 }
 
-pub spec fn is_overtaker(tallies: [Tally], index: Int, found: Id?) -> Bool {
-  id = found else return not is_overtaken(tallies, index)
-  comes_before(tallies, index, id.index) and tallies[id.index].calls > 0
+pub spec fn is_overtaker(tallies: [Tally], index: Int, found: Size?) -> Bool {
+  later = found else return not is_overtaken(tallies, index)
+  comes_before(tallies, index, later) and tallies[later].calls > 0
 }

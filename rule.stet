@@ -86,11 +86,11 @@ fn strictest_match(tallies: [Tally], matched: [Bool]) -> Kind {
   strictest
 }
 
-fn obstacle_to(tally: Tally, awaited: Id?, overtaker: Id?) -> Obstacle? {
+fn obstacle_to(tally: Tally, awaited: Size?, overtaker: Size?) -> Obstacle? {
   if tally.kind is :forbidden { return :forbidden }
   if tally.is_full() { return :full }
-  if awaited is some(earlier) { return :too_early(earlier) }
-  if overtaker is some(later) { return :too_late(later) }
+  if awaited is some(earlier) { return :too_early(Id { index: earlier }) }
+  if overtaker is some(later) { return :too_late(Id { index: later }) }
   none
 }
 
@@ -142,8 +142,8 @@ spec fn is_true(refusal: Refusal, tallies: [Tally]) -> Bool {
   index < tallies.size and match refusal.obstacle {
     :forbidden => tallies[index].kind is :forbidden
     :full => tallies[index].count.most is some(most) and tallies[index].calls >= most
-    :too_early(earlier) => order.is_awaited(tallies, index, earlier)
-    :too_late(later) => order.is_overtaker(tallies, index, later)
+    :too_early(earlier) => order.is_awaited(tallies, index, earlier.index)
+    :too_late(later) => order.is_overtaker(tallies, index, later.index)
     :no_real_function => false
   }
 }

@@ -2,16 +2,16 @@
 
 part of order
 
-spec fn are_overtakers(tallies: [Tally], found: [Id?]) -> Bool {
-  every index, later in found {
-    if later is some(id) {
-      comes_before(tallies, index, id.index) and tallies[id.index].calls > 0
+spec fn are_overtakers(tallies: [Tally], found: [Size?]) -> Bool {
+  every index, overtaker in found {
+    if overtaker is some(later) {
+      comes_before(tallies, index, later) and tallies[later].calls > 0
     }
   }
 }
 
 // From `start` on, each expectation that has begun or is overtaken has marked those just before it.
-spec fn is_marked_from(tallies: [Tally], found: [Id?], start: Int) -> Bool {
+spec fn is_marked_from(tallies: [Tally], found: [Size?], start: Int) -> Bool {
   found.size == tallies.size and every index, tally in tallies {
     if index >= start and (tally.calls > 0 or found[index] is not none) {
       every earlier in tally.after { earlier.index < index and found[earlier.index] is not none }
@@ -37,7 +37,7 @@ proof fn chains_join(tallies: [Tally], first: Int, middle: Int, last: Int) {
   }
 }
 
-proof fn marks_follow_chains(tallies: [Tally], found: [Id?], first: Int, second: Int) {
+proof fn marks_follow_chains(tallies: [Tally], found: [Size?], first: Int, second: Int) {
   require is_marked_from(tallies, found, 0)
   decreases second
   claim if comes_before(tallies, first, second)
