@@ -3,6 +3,7 @@
 // about several calls are here too.
 
 import ./doubles { Entry, Id, Mock, Spy, Times, UnexpectedCall }
+import ./quoting { as_written }
 
 pub type Subject = Mock<Int, Int, Int>
 
@@ -81,6 +82,25 @@ pub fn has_documented_defaults(mock: Subject, pattern: Int, replies: List<Int>) 
   short.expect_next(pattern, replies)
   full.expect_next(pattern, replies, :whole_script, :repeat_last)
   short == full
+}
+
+// The harm that an id could do is to stand for some other expectation. Whatever two mocks hold
+// already, one takes the other's id for a position just if their patterns there print the same.
+pub fn takes_only_a_like_id(
+  edit giver: Subject,
+  edit taker: Subject,
+  given_for: Int,
+  held: Int,
+) -> Bool {
+  claim succeeds and result
+
+  id = giver.expect_calls(given_for, [0])
+  own = taker.expect_calls(held, [0])
+  if id.index != own.index { return true }
+
+  is_alike = as_written([given_for]) == as_written([held])
+  taker.expect_calls(0, [0], after: [id]) catch _ { return not is_alike }
+  is_alike
 }
 
 // Stands for any code under test, which swallows each failure.

@@ -82,3 +82,100 @@ test "a bad count or script is reported first, and then the first bad id" {
   expect refusal(edit mock, "x", [own, foreign, unknown]) == "#1 belongs to another mock"
   expect refusal(edit mock, "x", [own, unknown, foreign]) == "this mock has no expectation #2"
 }
+
+// With three of each, mocks often agree at one position and differ at another.
+type Which = Int where 0 <= it <= 2
+
+// A pick chooses among all the ids that any mock has given so far.
+type Step =
+  | stub(mock: Which, pattern: Which)
+  | forbid(mock: Which, pattern: Which)
+  | next(mock: Which, pattern: Which)
+  | after(mock: Which, pattern: Which, picks: List<u8>)
+  | calls_to(mock: Which, pick: u8)
+  | call(mock: Which, pattern: Which)
+  | duplicate(from: Which, to: Which)
+
+// An id, and what it was given for.
+data Given { id: Id, index: Int, pattern: Text }
+
+// What a mock that holds these patterns should say about the id, if it isn't its own.
+fn Given.refusal_by(self, patterns: [Text]) -> Text? {
+  held = patterns.get(@index) else return "this mock has no expectation #{@index + 1}"
+  if held == @pattern { none } else { "#{@index + 1} belongs to another mock" }
+}
+
+// A mock, and the pattern and the id that it has at each position.
+data Tracked { mock: Subject, patterns: List<Text> = [], ids: List<Id> = [] }
+
+fn Tracked.added(edit self, id: Id, pattern: Str) -> Given {
+  @patterns.push(pattern)
+  @ids.push(id)
+  Given { id, index: @ids.size - 1, pattern }
+}
+
+fn Tracked.add_after(edit self, pattern: Str, after: [Given]) -> Given? {
+  before = copy @mock
+  due = after.filter_map(given => given.refusal_by(@patterns)).first()
+  id = @mock.expect_calls(pattern, [0], after: after.map(given => given.id)) catch error {
+    expect due == "{error}" and @mock == before
+    return none
+  }
+
+  expect due is none
+  @added(id, pattern)
+}
+
+// Every id that can be read from the log or the problems.
+fn ids_shown_by(mock: Subject) -> List<Id> {
+  var ids = mock.log.filter_map(entry => entry.expectation())
+  for entry in mock.log {
+    :unexpected(refusals) = entry.outcome else continue
+    for each in refusals {
+      ids.push(each.expectation)
+      if each.obstacle is :too_early(other) | :too_late(other) { ids.push(other) }
+    }
+  }
+
+  for problem in mock.problems() {
+    if problem is :too_few_calls(id) { ids.push(id) }
+  }
+
+  ids
+}
+
+test "any mock takes just the ids that match it" (texts: [Text; 3], steps: List<Step>) {
+  var mocks = List.filled(3, Tracked { mock: Subject.new() }), given = List<Given>()
+  for step in steps {
+    match step {
+      :stub(at, which) => {
+        id = mocks[at].mock.stub(texts[which], [0])
+        given.push(mocks[at].added(id, texts[which]))
+      }
+      :forbid(at, which) => {
+        id = mocks[at].mock.forbid(texts[which])
+        given.push(mocks[at].added(id, texts[which]))
+      }
+      :next(at, which) => {
+        id = mocks[at].mock.expect_next(texts[which], [0], times: :at_least(1))
+        given.push(mocks[at].added(id, texts[which]))
+      }
+      :after(at, which, picks) => if not given.is_empty() {
+        after = picks.map(pick => given[Int(pick) % given.size])
+        if mocks[at].add_after(texts[which], after) is some(new) { given.push(new) }
+      }
+      :calls_to(at, pick) => if not given.is_empty() {
+        asked = given[Int(pick) % given.size]
+        is_own = asked.refusal_by(mocks[at].patterns) is none
+        sim.allow_panics(steps.size)
+        expect (tasks.isolated(() => mocks[at].mock.calls_to(asked.id).size) succeeds) == is_own
+      }
+      :call(at, which) => _ = mocks[at].mock.call(texts[which], doubles.equal) catch _ { 0 }
+      :duplicate(from, to) => mocks[to] = copy mocks[from]
+    }
+  }
+
+  for tracked in mocks {
+    for id in ids_shown_by(tracked.mock) { expect id == tracked.ids[id.index] }
+  }
+}
