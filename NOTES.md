@@ -1,11 +1,10 @@
 # Notes
 
 ## Open questions about the spec
-- Should an id from another mock be refused? It's only noticed if it's out of range, and otherwise
-  names whatever is at that position in this mock. So a mailer's receipt with `after: [charge]`,
-  where charge is a gateway's id, can be sent first, and both mocks verify. A plain value has no
-  identity to check. An `Id` that's generic in the pattern type would catch mocks of different
-  types, but would change `Id`, `Problem`, `Refusal` and `Outcome` for every user.
+- Does anyone need a mock or an id in a `const`? That doesn't compile, since an id shares its
+  pattern's text through a `Frozen`, which Stet keeps out of constants. A function that builds the
+  mock does the same job. A copy of the text in each id would allow it, but a million calls to a
+  2 KB pattern would then take 4 GB in place of 90 MB, and about 15 times as long.
 
 ## Rules that must always hold
 1. Verification passes exactly when every expectation got its calls, in any required order, and no
@@ -20,6 +19,8 @@
    count, an ending or an order.
 8. An explanation is true, and every problem and reason is either spelled out or counted, exactly
    once. `log` and `problems` hold them all, and `calls` and `calls_to` leave out no call.
+9. An id never stands for an expectation whose pattern prints differently, and a mock and its copies
+   always accept the ids given before they were copied.
 
 ## Other rules
 - A call edits the mock that it's given, and the edit stays when the call fails. No call returns a
@@ -37,7 +38,10 @@
   from answering, but unlike `forbid` it leaves a call to another expectation that matches.
 - A call that's passed on counts even if the real function fails. The log says that it failed, and
   doesn't keep the failure.
-- A setup call that fails changes nothing.
+- A setup call that fails changes nothing. An error about the count or the replies comes before one
+  about an id, and of several bad ids, the error names the first in `after`.
+- Ids compare patterns as a report prints them. So two Sets that are equal, but in different orders,
+  give different ids, and the mocks that hold them aren't equal.
 - An unexpected call gets one reason from each expectation of the strictest kind that matched it.
   Being forbidden comes before being full, and that before being out of order. If the rule did pick
   an expectation, and there was no real function to pass the call to, that's the only reason given.

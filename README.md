@@ -66,15 +66,15 @@ port to check a driver's startup sequence.
 | `expect_next(pattern, replies)` | The same, but comes after the expectation that was added last. Use it for a sequence. |
 | `forbid(pattern)` | Makes every matching call unexpected. |
 
-Each returns an `Id`, which belongs to that mock and its copies. One that couldn't work, such as a
-stub with no replies, fails with a `SetupError`.
+Each returns an `Id`. One that couldn't work, such as a stub with no replies, fails with a
+`SetupError`.
 
 - **`times:`** is `:exactly(n)`, `:at_least(n)`, `:at_most(n)`, `:between(least, most)` or
   `:any_number`. With it, replies may be left over.
 - **`after: [a, b]`** means that a and b get all their calls before this gets its first. Order
   carries through a chain, even if an optional step in it is skipped. A stub needs no calls, so
-  nothing waits for one. Only name ids from the same mock: another's may be taken for one of its
-  own, with no error. To order calls to two dependencies, put both behind one mock.
+  nothing waits for one. Another mock's id is a `SetupError`, so to order calls to two dependencies,
+  put both behind one mock.
 - **`ending:`** says what a stub or an expectation does when its replies run out: `:repeat_last`
   (the default), `:start_over`, or `:pass_on` to the real function. Without `times:`, an expectation
   that passes on wants one call more than it has replies.
@@ -94,6 +94,16 @@ Calls and patterns have to be printable, as your own variants and `data` records
 are their own patterns, pass `doubles.equal` for `matches`. `doubles/args` has predicates for one
 argument: `Value` for equality, `Range` for order and `Wording` for text. A `Value` of bytes or of
 an optional can't be printed, so put such an argument in a `data` record.
+
+### Ids
+
+A mock takes an id as its own exactly when it holds, at that id's position, a pattern that prints the
+same as the one that the id was given for. So a copy of a mock accepts the ids from before it was
+copied, and the ids in `log` and `problems` equal those that setup returned. Any other id fails the
+setup if it's in an `after`, and stops the test if it's given to `calls_to`.
+
+A plain value has no identity, so there's a limit: two mocks with the same printed pattern at the
+same position can't be told apart, and each accepts the other's id for it.
 
 ### The matching rule
 
@@ -133,7 +143,11 @@ test "each word is measured once" {
   the defaults above. `expect_next` comes after the expectation that was added last, even if that's
   optional or has taken calls. Nothing else in the mock changes.
 - A setup call fails exactly when it would have no reply to give, its count is impossible, or it
-  comes after an id that's out of range. Its error says which, and it changes nothing.
+  comes after an id that isn't the mock's own. Its error says which, and names an id only if
+  nothing else is wrong, and then the first bad one. It changes nothing.
+- An id is a mock's own just when the rule above says so, and then stays so, whatever is added or
+  called. Each id that setup returns, or that's in `log` or `problems`, is the mock's own, and it
+  has just one for each position.
 - `verify` passes, and `report` and `problems` are empty, exactly when the log has no unexpected
   call, gives each expectation a number of calls within its count, and keeps the required order.
 - Each call goes where the matching rule says, and is logged once. What's logged never changes.
@@ -148,7 +162,7 @@ test "each word is measured once" {
   else. `calls` has every call and `calls_to` every call that one expectation took, oldest first,
   including those that were passed on.
 - Setting a mock up, calling a mock or a spy, and checking either one don't panic, unless your own
-  code does or you give `calls_to` an id that's out of range.
+  code does or you give `calls_to` an id that isn't the mock's own.
 
 The generic code is proved with Int for calls, replies and patterns, and with closures that stand for
 any `matches` and any real function (proved.stet).
@@ -158,8 +172,9 @@ The proofs stop at the data. These are only tested:
 - The words of a report and of a failure: that they give every problem and reason, name all that the
   mock is waiting for, and quote text.
 - The order of problems and of reasons, and which reason is given when several are true.
+- How a pattern is printed for its id, so that different texts give different ids.
 - The predicates in `args`, and `equal`.
 
 A slow model (tests/model.tests) is compared with the mock on generated setups and calls, down to
 the whole text of each report and each unexpected call's failure. That an id given to `calls_to` is
-in range is checked at run time.
+the mock's own is checked at run time.

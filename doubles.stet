@@ -8,7 +8,7 @@ part explain
 import ./count { calls_text, count_for }
 import ./order { comes_before, is_ready, points_backward }
 import ./quoting { as_written }
-import ./rule { Kind, Tally }
+import ./rule { Kind, Tally, id_at, is_own }
 import ./script { Script }
 import ./spy
 
@@ -55,8 +55,14 @@ NotVerified is Shown {
   fn text(self) -> Text { @report }
 }
 
-// A mistake in setting a mock up. The mock is left as it was.
-pub type SetupError = no_replies | impossible_count | unknown_expectation(Id)
+// A mistake in setting a mock up. The mock is left as it was. An id is unknown if it's out of
+// range, and foreign if the pattern at its position prints differently from the one that it was
+// given for.
+pub type SetupError =
+  | no_replies
+  | impossible_count
+  | unknown_expectation(Id)
+  | foreign_expectation(Id)
 
 SetupError is Shown {
   fn text(self) -> Text {
@@ -64,6 +70,7 @@ SetupError is Shown {
       :no_replies => "the script has no reply to give"
       :impossible_count => "the least number of calls is more than the most"
       :unknown_expectation(id) => "this mock has no expectation {id}"
+      :foreign_expectation(id) => "{id} belongs to another mock"
     }
   }
 }
@@ -80,14 +87,21 @@ pub type Mock<Call: Owned + Copy + Shown, Reply: Owned + Copy, Pattern: Owned + 
 }
   claim @tallies.size == @expectations.size and points_backward(@tallies)
 
-  // The counts are those of the log, so a call counts once if it's assigned, and otherwise never.
-  claim every entry in @log {
-    if entry.expectation() is some(id) { id.index < @tallies.size }
+  // The text that ids are checked against is how each pattern prints.
+  claim every index, tally in @tallies {
+    tally.printed.value == as_written([@expectations[index].pattern])
   }
+
+  // The counts are those of the log, so a call counts once if it's assigned, and otherwise never.
   claim every index, tally in @tallies { tally.calls == calls_taken(@log, index) }
 
-  // A report looks up each expectation that a refusal names.
-  claim every entry in @log { entry.names_only_first(@tallies.size) }
+  // Every id in the log is this mock's own, and an id that's its own stays so.
+  claim every entry in @log { entry.names_only(@tallies) }
+  claim every pub method {
+    every id: Id {
+      if (old self).holds(id) { @holds(id) }
+    }
+  }
 
   // No expectation gets too many calls, begins too early, or takes a call too late.
   claim every tally in @tallies {
@@ -150,12 +164,15 @@ pub fn Mock.expect_calls(
 ) -> ignorable Id fails SetupError {
   spec is_unworkable = times.is_impossible() or lacks_replies(old replies.size, times, ending)
 
-  claim fails == (is_unworkable or after.any(id => id.index >= old @tallies.size))
+  claim fails == (is_unworkable or after.any(id => not (old self).holds(id)))
   claim if fails error {
     identical(self, old self) and match error {
       :no_replies => lacks_replies(old replies.size, times, ending)
       :impossible_count => times.is_impossible()
-      :unknown_expectation(id) => after.has(id) and id.index >= @tallies.size
+      :unknown_expectation(id) =>
+        not is_unworkable and @is_first_bad(id, after) and id.index >= @tallies.size
+      :foreign_expectation(id) =>
+        not is_unworkable and @is_first_bad(id, after) and id.index < @tallies.size
     }
   }
 
@@ -183,7 +200,7 @@ pub fn Mock.expect_next(
     identical(self, old self) and match error {
       :no_replies => lacks_replies(old replies.size, times, ending)
       :impossible_count => times.is_impossible()
-      :unknown_expectation(_) => false
+      :unknown_expectation(_) | :foreign_expectation(_) => false
     }
   }
 
@@ -200,7 +217,7 @@ pub fn Mock.expect_next(
 
   var after = List<Id>()
   if @tallies.find_last_where(tally => tally.kind is :expected) is some(index) {
-    after.push(Id { index })
+    after.push(id_at(@tallies, index))
   }
 
   @expect_calls(pattern, replies, times, ending, after)
@@ -228,14 +245,15 @@ fn Mock.add(
 ) -> Id fails SetupError {
   wanted = count_for(times, answers.steps()) else fail :impossible_count
   if answers.steps() == 0 and wanted.most != 0 { fail :no_replies }
-  for id in after {
-    if id.index >= @tallies.size { fail :unknown_expectation(id) }
+  if after.first_where(id => not is_own(@tallies, id)) is some(id) {
+    fail if id.index < @tallies.size { :foreign_expectation(id) } else { :unknown_expectation(id) }
   }
 
+  printed = Frozen.of(as_written([pattern]))
   @expectations.push(Expectation { pattern, script: answers })
-  @tallies.push(Tally { kind, count: wanted, after })
+  @tallies.push(Tally { printed, kind, count: wanted, after })
   proof order.order_is_kept(old @tallies, @tallies)
-  Id { index: @tallies.size - 1 }
+  id_at(@tallies, @tallies.size - 1)
 }
 
 // Assigns a call to an expectation, logs it and returns its reply. `matches` says whether a pattern
@@ -296,7 +314,7 @@ fn Mock.admit(
   has_real_function: Bool,
 ) -> Id fails UnexpectedCall {
   claim if succeeds {
-    identical(self, old self) and rule.is_open(@tallies, result.index)
+    identical(self, old self) and is_own(@tallies, result) and rule.is_open(@tallies, result.index)
   }
 
   matched = @expectations.map(expectation => matches(expectation.pattern, call))
@@ -315,7 +333,7 @@ fn Mock.passes_on(self, id: Id) -> Bool {
 }
 
 fn Mock.answer_from_script(edit self, id: Id, take call: Call) -> Reply {
-  proved require rule.is_open(@tallies, id.index) and not @passes_on(id)
+  proved require is_own(@tallies, id) and rule.is_open(@tallies, id.index) and not @passes_on(id)
 
   reply = @expectations[id.index].script.reply(@tallies[id.index].calls)
   @record(Entry { call, outcome: :scripted(id, reply) })
@@ -325,7 +343,7 @@ fn Mock.answer_from_script(edit self, id: Id, take call: Call) -> Reply {
 // The only place where the log or a count changes.
 fn Mock.record(edit self, take entry: Entry<Call, Reply>) {
   proved require if entry.expectation() is some(id) { rule.is_open(@tallies, id.index) }
-  proved require entry.names_only_first(@tallies.size)
+  proved require entry.names_only(@tallies)
 
   if entry.expectation() is some(id) { @tallies[id.index].calls += 1 }
   proof order.order_is_kept(old @tallies, @tallies)
@@ -343,6 +361,16 @@ pub fn Mock.verify(self) fails NotVerified {
 
 // A reason that verification fails. An unexpected call is given by its index in the log.
 pub type Problem = unexpected_call(Size) | too_few_calls(Id)
+
+// An id holds text, so Stet doesn't let another package print a problem by its parts.
+Problem is Shown {
+  fn text(self) -> Text {
+    match self {
+      :unexpected_call(index) => "unexpected_call({index})"
+      :too_few_calls(id) => "too_few_calls({id})"
+    }
+  }
+}
 
 // Everything that's wrong so far: the unexpected calls, and then the expectations that are short
 // of calls. A call that was one too many, or out of order, is among the first.
@@ -373,7 +401,7 @@ pub fn Mock.problems(self) -> List<Problem> {
       problems.count_of(problem) == if not is_ahead and @has_problem(problem) { 1 } else { 0 }
     }
 
-    if not tally.is_met() { problems.push(:too_few_calls(Id { index })) }
+    if not tally.is_met() { problems.push(:too_few_calls(id_at(@tallies, index))) }
   }
 
   problems
@@ -391,7 +419,7 @@ pub fn Mock.calls(self) -> List<Call> {
 // The calls that one expectation took, oldest first.
 pub fn Mock.calls_to(self, id: Id) -> List<Call> {
   // An empty answer for another mock's id could pass for "never called".
-  require id.index < @tallies.size
+  require is_own(@tallies, id)
   spec taken =
     @log.filter(entry => entry.outcome is :scripted(to, _) | :passed_on(to, _) and to == id)
 
@@ -399,7 +427,7 @@ pub fn Mock.calls_to(self, id: Id) -> List<Call> {
   claim identical(result, taken.map(entry => entry.call))
   claim never panics
 
-  @log.filter(entry => entry.expectation() == id).map(entry => entry.call)
+  @log.filter(entry => entry.expectation()?.index == id.index).map(entry => entry.call)
 }
 
 // The `matches` function for a mock whose patterns are the calls themselves.
@@ -421,8 +449,18 @@ spec fn Mock.has_problem(self, problem: Problem) -> Bool {
   match problem {
     :unexpected_call(index) => index < @log.size and @log[index].outcome is :unexpected(_)
     :too_few_calls(id) =>
-      id.index < @tallies.size and calls_taken(@log, id.index) < @tallies[id.index].count.least
+      is_own(@tallies, id) and calls_taken(@log, id.index) < @tallies[id.index].count.least
   }
+}
+
+// Whether the pattern at an id's position prints the same as the one that the id was given for.
+pub spec fn Mock.holds(self, id: Id) -> Bool {
+  id.index < @expectations.size
+    and as_written([@expectations[id.index].pattern]) == rule.printed_pattern(id)
+}
+
+spec fn Mock.is_first_bad(self, id: Id, after: [Id]) -> Bool {
+  after.first_where(each => not @holds(each)) == id
 }
 
 // Whether the only change since `before` is that `id` was added at the end, with no calls yet.
@@ -435,6 +473,7 @@ spec fn Mock.has_added(
 ) -> Bool {
   id.index == before.tallies.size
     and @tallies.size == id.index + 1
+    and @holds(id)
     and identical(@log, before.log)
     and identical(@expectations[..id.index], before.expectations)
     and @tallies[..id.index] == before.tallies
@@ -476,8 +515,9 @@ spec fn Mock.has_logged(self, before: Mock<Call, Reply, Pattern>, call: Call) ->
     and @tallies.size == before.tallies.size
     and every index, tally in before.tallies {
       is_taken = @log[before.log.size].expectation() is some(id) and id.index == index
-      Tally { kind, count, after, calls } = @tallies[index]
-      kind == tally.kind
+      Tally { printed, kind, count, after, calls } = @tallies[index]
+      printed == tally.printed
+        and kind == tally.kind
         and count == tally.count
         and after == tally.after
         and calls == tally.calls + if is_taken { 1 } else { 0 }
@@ -523,12 +563,14 @@ spec fn Mock.has_run_out(self, index: Int) -> Bool {
   answers.ending is :pass_on and calls_taken(@log, index) >= answers.replies.size
 }
 
-// Whether an entry's refusals, if it has any, name only the first `size` expectations.
-spec fn Entry.names_only_first(self, size: Int) -> Bool {
-  :unexpected(refusals) = @outcome else return true
-  every refusal in refusals {
-    refusal.expectation.index < size
-      and if refusal.obstacle is :too_early(other) | :too_late(other) { other.index < size }
+// Whether each id in an entry names one of these expectations.
+spec fn Entry.names_only(self, tallies: [Tally]) -> Bool {
+  match @outcome {
+    :scripted(id, _) | :passed_on(id, _) => is_own(tallies, id)
+    :unexpected(refusals) => every refusal in refusals {
+      is_own(tallies, refusal.expectation)
+        and if refusal.obstacle is :too_early(other) | :too_late(other) { is_own(tallies, other) }
+    }
   }
 }
 
@@ -547,4 +589,10 @@ spec fn is_in_order<Call: Owned, Reply: Owned>(
       }
     }
   }
+}
+
+// Within one mock a position settles the id, so counting calls by either gives the same number.
+internal proof fn Mock.counts_by_position(self, id: Id) {
+  require @holds(id)
+  claim @log.count(entry => entry.expectation() == id) == calls_taken(@log, id.index)
 }

@@ -38,7 +38,7 @@ fn Mock.failure_of_last_call(self) -> UnexpectedCall {
   var explanation = @explain_unexpected(@log.size - 1)
   for index, awaited in order.awaited(@tallies) {
     if awaited is none and not @tallies[index].is_met() {
-      explanation.add("\n  the mock is waiting for {@label(Id { index })}")
+      explanation.add("\n  the mock is waiting for {@label(id_at(@tallies, index))}")
     }
   }
 

@@ -105,6 +105,10 @@ pub fn takes_only_a_like_id(
 
 // Stands for any code under test, which swallows each failure.
 fn make_any_calls(edit mock: Subject, calls: [Int], matching: Matching) {
+  claim every id: Id {
+    if (old mock).holds(id) { mock.holds(id) }
+  }
+
   for call in calls {
     _ = call_with_any_matches(edit mock, call, matching) catch _ { 0 }
   }
@@ -130,6 +134,9 @@ pub fn run_two_steps(
   make_any_calls(edit mock, calls_between, matching)
   second = mock.expect_next(2, [0], times.1)
   make_any_calls(edit mock, calls_after, matching)
+  prove mock.holds(first) and mock.holds(second)
+  proof mock.counts_by_position(first)
+  proof mock.counts_by_position(second)
   (first, second)
 }
 

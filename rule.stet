@@ -4,8 +4,11 @@
 import ./count { Count }
 import ./order { comes_before, is_overtaken, is_ready, points_backward }
 
-// Names an expectation by its position in its mock, so use it only with that mock or a copy of it.
-pub data Id { index: Size }
+// Names an expectation by its position in its mock, and by how its pattern prints, since a mock has
+// no identity of its own. The text is shared, as the log has an id for every call and every reason.
+pub type Id { pub readonly index: Size, printed: Frozen<Text> }
+
+Id is Equal
 
 Id is Shown {
   fn text(self) -> Text { "#{@index + 1}" }
@@ -19,12 +22,22 @@ pub table Kind | strictness: Int {
   forbidden    | 3
 }
 
-// What the rule knows about an expectation.
-pub data Tally { kind: Kind, count: Count, after: List<Id>, calls: Size = 0 }
+// What the rule knows about an expectation. `printed` is its pattern, which only goes into ids.
+pub data Tally { printed: Frozen<Text>, kind: Kind, count: Count, after: List<Id>, calls: Size = 0 }
 
 pub fn Tally.is_met(self) -> Bool { @calls >= @count.least }
 
 fn Tally.is_full(self) -> Bool { @count.most is some(most) and @calls >= most }
+
+// The id of the expectation at a position. No id is made anywhere else.
+pub fn id_at(tallies: [Tally], index: Size) -> Id { Id { index, printed: tallies[index].printed } }
+
+// Whether an id names one of these expectations, and not some other mock's.
+pub fn is_own(tallies: [Tally], id: Id) -> Bool {
+  claim result == (id.index < tallies.size and id == id_at(tallies, id.index))
+
+  id.index < tallies.size and id.printed == tallies[id.index].printed
+}
 
 // Why an expectation didn't take a call that it matched. A call is too early while the named
 // expectation is short of calls, and too late once the named one has taken a call. The last case
@@ -33,6 +46,26 @@ pub type Obstacle = forbidden | full | too_early(Id) | too_late(Id) | no_real_fu
 
 pub data Refusal { expectation: Id, obstacle: Obstacle }
 
+// An id holds text, so Stet doesn't let another package print these two by their parts.
+
+Obstacle is Shown {
+  fn text(self) -> Text {
+    match self {
+      :forbidden => "forbidden"
+      :full => "full"
+      :too_early(earlier) => "too_early({earlier})"
+      :too_late(later) => "too_late({later})"
+      :no_real_function => "no_real_function"
+    }
+  }
+}
+
+Refusal is Shown {
+  fn text(self) -> Text {
+    "Refusal \{ expectation: {@expectation}, obstacle: {@obstacle} }"
+  }
+}
+
 // If a call is refused and there are no refusals, no pattern matched it.
 pub type Decision = assign(Id) | refuse(List<Refusal>)
 
@@ -40,7 +73,7 @@ pub type Decision = assign(Id) | refuse(List<Refusal>)
 pub fn decide(tallies: [Tally], matched: [Bool]) -> Decision {
   proved require matched.size == tallies.size and points_backward(tallies)
   claim match result {
-    :assign(id) => is_taker(tallies, matched, id.index)
+    :assign(id) => is_own(tallies, id) and is_taker(tallies, matched, id.index)
     :refuse(_) => every index in 0..tallies.size { not may_take(tallies, matched, index) }
   }
 
@@ -61,9 +94,10 @@ pub fn decide(tallies: [Tally], matched: [Bool]) -> Decision {
     }
 
     if not matched[index] or tally.kind != kind { continue }
+    id = id_at(tallies, index)
     obstacle =
-      obstacle_to(tally, awaited[index], overtakers[index]) else return :assign(Id { index })
-    refusals.push(Refusal { expectation: Id { index }, obstacle })
+      obstacle_to(tallies, index, awaited[index], overtakers[index]) else return :assign(id)
+    refusals.push(Refusal { expectation: id, obstacle })
   }
 
   :refuse(refusals)
@@ -86,15 +120,19 @@ fn strictest_match(tallies: [Tally], matched: [Bool]) -> Kind {
   strictest
 }
 
-fn obstacle_to(tally: Tally, awaited: Size?, overtaker: Size?) -> Obstacle? {
+fn obstacle_to(tallies: [Tally], index: Size, awaited: Size?, overtaker: Size?) -> Obstacle? {
+  tally = tallies[index]
   if tally.kind is :forbidden { return :forbidden }
   if tally.is_full() { return :full }
-  if awaited is some(earlier) { return :too_early(Id { index: earlier }) }
-  if overtaker is some(later) { return :too_late(Id { index: later }) }
+  if awaited is some(earlier) { return :too_early(id_at(tallies, earlier)) }
+  if overtaker is some(later) { return :too_late(id_at(tallies, later)) }
   none
 }
 
 // The rule as README.md words it, for the claims.
+
+// How the pattern that an id was given for prints.
+pub spec fn printed_pattern(id: Id) -> Str { id.printed }
 
 spec fn is_stricter(one: Kind, other: Kind) -> Bool {
   (one is :forbidden and other is not :forbidden) or (one is :expected and other is :stub)
@@ -139,11 +177,12 @@ pub spec fn are_all_reasons(refusals: [Refusal], tallies: [Tally], matched: [Boo
 // Whether the obstacle that a refusal names is really in that expectation's way.
 spec fn is_true(refusal: Refusal, tallies: [Tally]) -> Bool {
   index = refusal.expectation.index
-  index < tallies.size and match refusal.obstacle {
+  is_own(tallies, refusal.expectation) and match refusal.obstacle {
     :forbidden => tallies[index].kind is :forbidden
     :full => tallies[index].count.most is some(most) and tallies[index].calls >= most
-    :too_early(earlier) => order.is_awaited(tallies, index, earlier.index)
-    :too_late(later) => order.is_overtaker(tallies, index, later.index)
+    :too_early(earlier) =>
+      is_own(tallies, earlier) and order.is_awaited(tallies, index, earlier.index)
+    :too_late(later) => is_own(tallies, later) and order.is_overtaker(tallies, index, later.index)
     :no_real_function => false
   }
 }

@@ -61,6 +61,14 @@ test "two mocks with the same pattern at the same position can't be told apart" 
   expect refusal(edit other, "close", [open]) is none
 }
 
+test "an id goes by how its pattern prints, and not by what it equals" {
+  var one = Mock<Int, Int, Set<Int>>.new(), other = Mock<Int, Int, Set<Int>>.new()
+  id = one.stub(Set.of([1, 2]), [0])
+  other.stub(Set.of([2, 1]), [0])
+  expect other.expect_calls(Set.of([3]), [0], after: [id]) fails :foreign_expectation(_)
+  expect one != other
+}
+
 test "an id in the log is the one that setup returned" {
   var mock = Subject.new()
   open = mock.expect_calls("open", [0])

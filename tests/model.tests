@@ -70,7 +70,7 @@ fn Wish.bounds(self) -> (Int, Int) {
   }
 }
 
-// Adds a wish, or else returns all that's wrong with it.
+// Adds a wish, or else returns the errors that its setup may give.
 fn Model.add(edit self, take wish: Wish) -> List<SetupError> {
   var mistakes = List<SetupError>()
   (least, most) = wish.bounds()
@@ -83,7 +83,12 @@ fn Model.add(edit self, take wish: Wish) -> List<SetupError> {
   }
 
   for named in wish.after {
-    if named.index >= @wishes.size { mistakes.push(:unknown_expectation(named.id())) }
+    if not mistakes.is_empty() { break }
+    if named.index >= @wishes.size {
+      mistakes.push(:unknown_expectation(named.id()))
+    } else if "{named.pattern}" != "{@wishes[named.index].pattern}" {
+      mistakes.push(:foreign_expectation(named.id()))
+    }
   }
 
   for index, earlier in @wishes {
@@ -314,6 +319,10 @@ fn draw_wish(edit rng: random.Rng, wishes: [Wish]) -> Wish {
 
   if rng.below(30) == 0 {
     after.push(Named { index: existing + rng.below(2), pattern })
+  }
+
+  if rng.below(15) == 0 {
+    after.push(Named { index: rng.below(existing + 1), pattern })
   }
 
   rng.shuffle(edit after)
