@@ -122,6 +122,12 @@ unexpected call is logged, and uses up no reply.
 A call looks at every expectation. A million calls to ten stubs take about 0.1 s, and a sequence of
 10,000 steps about 0.4 s.
 
+### Long reports
+
+A call with more than five reasons is given at most two: that of the last-added expectation that's
+full or too late, and that of the first-added with any other reason. In a sequence, those are the
+steps on either side of the slip. The rest are counted, and `log` still has them all.
+
 ## Spies
 
 A `Spy` needs no patterns. It runs the real function, passes on its reply or failure, and records

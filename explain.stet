@@ -2,6 +2,9 @@
 
 part of doubles
 
+// An explanation spells out up to this many lines of one kind. More would bury the cause.
+const most_spelled_out = 5
+
 // Explains each problem, and then lists the calls. It's empty exactly when verification passes, and
 // `expect mock.report() == ""` is the way to have a failing test print all of it.
 pub fn Mock.report(self) -> Text {
@@ -51,11 +54,48 @@ fn Mock.explain_unexpected(self, index: Int) -> Text {
 
   var text = "call {index + 1}, {as_written([entry.call])}, was unexpected"
   if refusals.is_empty() { text.add("\n  no pattern matched it") }
-  for refusal in refusals {
+  chosen = reasons_to_give(refusals)
+  for at in chosen {
+    refusal = refusals[at]
     text.add("\n  {@label(refusal.expectation)} matched it, but {@explain_refusal(refusal)}")
   }
 
+  left_out = refusals.size - chosen.size
+  if left_out > 0 {
+    text.add("\n  and {left_out} more matched it, but couldn't take it")
+  }
+
   text
+}
+
+// The positions of the refusals to spell out. In a long sequence, the two that are picked are the
+// steps on either side of where the code has got to.
+fn reasons_to_give(refusals: [Refusal]) -> List<Size> {
+  // No reason is given twice, and a call that has any is told at least one.
+  claim every at in result { at < refusals.size }
+  claim every at in 1..result.size { result[at - 1] < result[at] }
+  claim if refusals.size <= 5 { result.size == refusals.size } else { 1 <= result.size <= 2 }
+  claim if refusals.size > 5 {
+    every at in 0..refusals.size { result.has(at) == is_nearest(refusals, at) }
+  }
+
+  if refusals.size <= most_spelled_out { return List.filled_by(refusals.size, at => at) }
+
+  var chosen = List<Size>()
+  if refusals.find_last_where(is_past) is some(at) { chosen.push(at) }
+  if refusals.find_where(refusal => not is_past(refusal)) is some(at) { chosen.push(at) }
+  chosen.sorted()
+}
+
+fn is_past(refusal: Refusal) -> Bool { refusal.obstacle is :full | :too_late(_) }
+
+// Whether this is the last reason that's "full" or "too late", or the first that's anything else.
+spec fn is_nearest(refusals: [Refusal], at: Int) -> Bool {
+  if refusals[at].obstacle is :full | :too_late(_) {
+    every later in at + 1..refusals.size { refusals[later].obstacle is not :full | :too_late(_) }
+  } else {
+    every earlier in 0..at { refusals[earlier].obstacle is :full | :too_late(_) }
+  }
 }
 
 fn Mock.explain_refusal(self, refusal: Refusal) -> Text {

@@ -201,6 +201,14 @@ fn calls_text(calls: Int) -> Text {
   if calls == 1 { "1 call" } else { "{calls} calls" }
 }
 
+fn is_spelled_out(refusal: Refusal, all: [Refusal]) -> Bool {
+  behind = all.filter(each => each.obstacle is :full | :too_late(_))
+  others = all.filter(each => not behind.has(each))
+  all.size <= 5
+    or behind.max_by(each => each.expectation.index) == refusal
+    or others.min_by(each => each.expectation.index) == refusal
+}
+
 // Checks the refusals of the call that has just failed, and returns what its failure should say.
 fn Model.explain(edit self, call: Letter, refusals: [Refusal]) -> Text {
   refusers: List<Int> = if @taker(call) is some(index) { [index] } else { @candidates(call) }
@@ -208,9 +216,15 @@ fn Model.explain(edit self, call: Letter, refusals: [Refusal]) -> Text {
 
   var text = "call {@made.size}, {call}, was unexpected"
   if refusers.is_empty() { text.add("\n  no pattern matched it") }
+  var left_out = 0
   for refusal in refusals {
     index = refusal.expectation.index
     expect @obstacles(index).has(refusal.obstacle)
+    if not is_spelled_out(refusal, refusals) {
+      left_out += 1
+      continue
+    }
+
     reason: Text = match refusal.obstacle {
       :forbidden => "is forbidden"
       :full => "allows no more than {calls_text(@bounds(index).1)}"
@@ -220,6 +234,10 @@ fn Model.explain(edit self, call: Letter, refusals: [Refusal]) -> Text {
     }
 
     text.add("\n  {@label(index)} matched it, but {reason}")
+  }
+
+  if left_out > 0 {
+    text.add("\n  and {left_out} more matched it, but couldn't take it")
   }
 
   @explanations.push(text)
@@ -314,7 +332,9 @@ fn draw_wish(edit rng: random.Rng, wishes: [Wish]) -> Wish {
 
   var after = List<Named>()
   for index, earlier in wishes {
-    if rng.below(3) == 0 { after.push(Named { index, pattern: earlier.pattern }) }
+    if rng.below(max(3, existing / 2)) == 0 {
+      after.push(Named { index, pattern: earlier.pattern })
+    }
   }
 
   if rng.below(30) == 0 {
@@ -327,6 +347,18 @@ fn draw_wish(edit rng: random.Rng, wishes: [Wish]) -> Wish {
 
   rng.shuffle(edit after)
   Wish { role: :expected, pattern, replies, ending, times, after }
+}
+
+// Among many wishes of any kind, one is nearly always open. These leave few open at a time.
+fn draw_step(edit rng: random.Rng, existing: Int) -> Wish {
+  choices: List<Times> = [:whole_script, :whole_script, :between(1, 2), :at_most(1)]
+  Wish {
+    role: :expected,
+    pattern: [Letter.all[rng.below(3)]],
+    replies: [existing * 10],
+    times: choices[rng.below(choices.size)],
+    is_next: rng.below(8) > 0,
+  }
 }
 
 fn add_to_mock(edit mock: Subject, wish: Wish) -> Id {
@@ -369,11 +401,16 @@ fn call_both(edit mock: Subject, edit model: Model, call: Letter, real: Real) {
   }
 }
 
-fn play(seed: u64) -> Model {
+// The mock begins with `steps` wishes that are mostly in sequence, and up to six of any kind.
+fn play(seed: u64, steps: Size = 0) -> Model {
   var rng = random.new(seed), mock = Subject.new(), model = Model {}
 
   // A run with an unexpected call can never pass, so half of the runs avoid them.
   is_careful = rng.below(2) == 0
+  for existing in 0..steps {
+    add_to_both(edit mock, edit model, draw_step(edit rng, existing))
+  }
+
   first_wishes = rng.below(7)
   for step in 0..first_wishes + 14 {
     call = Letter.all[rng.below(3)]
@@ -405,6 +442,21 @@ fn play(seed: u64) -> Model {
 }
 
 test "a mock agrees with the model" (seed: u64) { _ = play(seed) }
+
+// With this many steps, about six match each call, which is where explanations begin to be
+// shortened.
+const crowd = 18
+
+test "a crowded mock agrees with the model" (seed: u64) {
+  set_time_limit(120s)
+  _ = play(seed, crowd)
+}
+
+test "the crowded runs include plenty that are shortened" {
+  set_time_limit(120s)
+  reports = List.filled_by(60, seed => play(u64(seed), crowd).report())
+  expect reports.count(report => report.contains("more matched it")) >= 10
+}
 
 test "the model's runs include plenty that pass, and plenty that don't" {
   set_time_limit(120s)

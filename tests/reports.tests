@@ -130,21 +130,24 @@ test setup_failure {
 }
 
 // The model's runs are small, so they'd miss an explanation that's cut off at some length.
-test "a long explanation leaves nothing out" {
-  var gateway = Gateway.new(), refusals = "", waiting = "", shortfalls = ""
+test "a long explanation spells out or counts everything" {
+  var gateway = Gateway.new(), waiting = "", shortfalls = ""
   for step in 0..200 {
     charge = gateway.expect_calls(:exactly(:charge(step)), [:ok])
     balance = gateway.expect_calls(:exactly(:balance), [:ok], after: [charge])
     charge_label = "{charge} exactly(charge({step}))"
     balance_label = "{balance} exactly(balance)"
-    refusals.add("\n  {balance_label} matched it, but had to wait for {charge_label}")
     waiting.add("\n  the mock is waiting for {charge_label}")
     for label in [charge_label, balance_label] {
       shortfalls.add("\n{label} wanted 1 call, and got 0")
     }
   }
 
-  unexpected = "call 1, balance, was unexpected{refusals}"
+  unexpected = """
+    call 1, balance, was unexpected
+      #2 exactly(balance) matched it, but had to wait for #1 exactly(charge(0))
+      and 199 more matched it, but couldn't take it
+    """
   expect gateway.call(:balance, matches) fails UnexpectedCall(failure)
     and "{failure}" == unexpected + waiting
   report = "{unexpected}{shortfalls}\nthe calls were:\n  1. balance was unexpected"

@@ -1,0 +1,66 @@
+// Beyond five, reasons and waiting expectations are counted and not spelled out.
+import doubles { Mock, UnexpectedCall }
+
+type Subject = Mock<Text, Int, Text>
+
+// Makes a call, and returns what its failure says, if it has one.
+fn make(edit mock: Subject, call: Str) -> ignorable Text? {
+  _ = mock.call(call, doubles.equal) catch UnexpectedCall(failure) { return failure.explanation }
+  none
+}
+
+fn one_call_too_many(expectations: Size) -> Text? {
+  var mock = Subject.new()
+  for _ in 0..expectations { mock.expect_calls("a", [0]) }
+  for _ in 0..expectations { make(edit mock, "a") }
+  make(edit mock, "a")
+}
+
+test "five reasons are all spelled out" {
+  expect one_call_too_many(5) == """
+    call 6, "a", was unexpected
+      #1 "a" matched it, but allows no more than 1 call
+      #2 "a" matched it, but allows no more than 1 call
+      #3 "a" matched it, but allows no more than 1 call
+      #4 "a" matched it, but allows no more than 1 call
+      #5 "a" matched it, but allows no more than 1 call
+    """
+}
+
+test "of six that are full, the last is named" {
+  expect one_call_too_many(6) == """
+    call 7, "a", was unexpected
+      #6 "a" matched it, but allows no more than 1 call
+      and 5 more matched it, but couldn't take it
+    """
+}
+
+test "of six that are forbidden, the first is named" {
+  var mock = Subject.new()
+  for _ in 0..6 { mock.forbid("a") }
+  expect make(edit mock, "a") == """
+    call 1, "a", was unexpected
+      #1 "a" matched it, but is forbidden
+      and 5 more matched it, but couldn't take it
+    """
+}
+
+test "the two reasons keep their order, and being too late goes with being full" {
+  var mock = Subject.new()
+  gate = mock.expect_calls("gate", [0])
+  for _ in 0..3 { mock.expect_calls("a", [0], after: [gate]) }
+  for _ in 0..2 { mock.expect_calls("a", []) }
+  late = mock.expect_calls("a", [0], times: :any_number)
+  mock.expect_calls("b", [0], after: [late])
+  make(edit mock, "b")
+
+  reasons = """
+    call 2, "a", was unexpected
+      #2 "a" matched it, but had to wait for #1 "gate"
+      #7 "a" matched it, but had to come before #8 "b"
+      and 4 more matched it, but couldn't take it
+    """
+  expect make(edit mock, "a") == "{reasons}\n  the mock is waiting for #1 \"gate\""
+  expect mock.report().starts_with("{reasons}\n#1 ")
+  expect mock.log[1].outcome is :unexpected(refusals) and refusals.size == 6
+}
