@@ -128,6 +128,17 @@ A call with more than five reasons is given at most two: that of the last-added 
 full or too late, and that of the first-added with any other reason. In a sequence, those are the
 steps on either side of the slip. The rest are counted, and `log` still has them all.
 
+If more than five expectations are short of calls and waiting for another, one line counts them, and
+`problems` still has them all. Every unexpected call is explained, and every call is listed. So one
+repeated call in a sequence of 200 steps gives this, and then the calls:
+
+    call 52, "write", was unexpected
+      #51 "write" matched it, but allows no more than 1 call
+      #53 "write" matched it, but had to wait for #52 "read"
+      and 98 more matched it, but couldn't take it
+    #52 "read" wanted 1 call, and got 0
+    148 more expectations got no calls, and were waiting for earlier ones
+
 ## Spies
 
 A `Spy` needs no patterns. It runs the real function, passes on its reply or failure, and records

@@ -5,8 +5,8 @@ part of doubles
 // An explanation spells out up to this many lines of one kind. More would bury the cause.
 const most_spelled_out = 5
 
-// Explains each problem, and then lists the calls. It's empty exactly when verification passes, and
-// `expect mock.report() == ""` is the way to have a failing test print all of it.
+// Explains or counts each problem, and then lists the calls. It's empty exactly when verification
+// passes, and `expect mock.report() == ""` is the way to have a failing test print all of it.
 pub fn Mock.report(self) -> Text {
   claim result.is_empty() == @is_satisfied()
   claim never panics
@@ -14,7 +14,13 @@ pub fn Mock.report(self) -> Text {
   problems = @problems()
   if problems.is_empty() { return "" }
 
-  var lines = problems.map(problem => @explain(problem))
+  listed = @problems_to_list(problems)
+  var lines = listed.map(problem => @explain(problem))
+  left_out = problems.size - listed.size
+  if left_out > 0 {
+    lines.push("{left_out} more expectations got no calls, and were waiting for earlier ones")
+  }
+
   lines.push(if @log.is_empty() { "there were no calls" } else { "the calls were:" })
   for index, entry in @log {
     fate = if entry.expectation() is some(id) { "went to {id}" } else { "was unexpected" }
@@ -22,6 +28,34 @@ pub fn Mock.report(self) -> Text {
   }
 
   lines.join("\n")
+}
+
+// Leaves out the expectations that are waiting for another, if there are too many of them.
+fn Mock.problems_to_list(self, problems: [Problem]) -> List<Problem> {
+  proved require every problem in problems { @has_problem(problem) }
+  spec waiting = problems.count(problem => @is_waiting(problem))
+
+  claim result
+    == if waiting > 5 { problems.filter(problem => not @is_waiting(problem)) } else { problems }
+
+  // The line that counts the others is true.
+  claim problems.size - result.size == if waiting > 5 { waiting } else { 0 }
+  claim every problem in problems {
+    result.has(problem)
+      or (@is_waiting(problem)
+        and problem is :too_few_calls(id)
+        and calls_taken(@log, id.index) == 0)
+  }
+
+  awaited = order.awaited(@tallies)
+  due = problems.filter(
+    problem => not (problem is :too_few_calls(id) and awaited[id.index] is not none)
+  )
+  if problems.size - due.size > most_spelled_out { due } else { problems }
+}
+
+spec fn Mock.is_waiting(self, problem: Problem) -> Bool {
+  problem is :too_few_calls(id) and not is_ready(@tallies, id.index)
 }
 
 fn Mock.explain(self, problem: Problem) -> Text {

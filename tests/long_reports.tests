@@ -64,3 +64,83 @@ test "the two reasons keep their order, and being too late goes with being full"
   expect mock.report().starts_with("{reasons}\n#1 ")
   expect mock.log[1].outcome is :unexpected(refusals) and refusals.size == 6
 }
+
+fn write_or_read(step: Int) -> Str {
+  if step % 2 == 0 { "write" } else { "read" }
+}
+
+fn sequence(steps: Size) -> Subject {
+  var mock = Subject.new()
+  for step in 0..steps { mock.expect_next(write_or_read(step), [0]) }
+  mock
+}
+
+test "one repeated call in 200 steps is explained in a few lines" {
+  var mock = sequence(200), calls = ""
+  for step in 0..51 {
+    make(edit mock, write_or_read(step))
+    calls.add("\n  {step + 1}. \"{write_or_read(step)}\" went to #{step + 1}")
+  }
+
+  reasons = """
+    call 52, "write", was unexpected
+      #51 "write" matched it, but allows no more than 1 call
+      #53 "write" matched it, but had to wait for #52 "read"
+      and 98 more matched it, but couldn't take it
+    """
+  expect make(edit mock, "write") == "{reasons}\n  the mock is waiting for #52 \"read\""
+  expect mock.report() == """
+    {reasons}
+    #52 "read" wanted 1 call, and got 0
+    148 more expectations got no calls, and were waiting for earlier ones
+    the calls were:{calls}
+      52. "write" was unexpected
+    """
+  expect mock.problems().size == 150
+  expect mock.log[51].outcome is :unexpected(refusals) and refusals.size == 100
+}
+
+test "five steps that are waiting are all listed" {
+  expect sequence(6).report() == """
+    #1 "write" wanted 1 call, and got 0
+    #2 "read" wanted 1 call, and got 0
+    #3 "write" wanted 1 call, and got 0
+    #4 "read" wanted 1 call, and got 0
+    #5 "write" wanted 1 call, and got 0
+    #6 "read" wanted 1 call, and got 0
+    there were no calls
+    """
+}
+
+test "six steps that are waiting are counted" {
+  expect sequence(7).report() == """
+    #1 "write" wanted 1 call, and got 0
+    6 more expectations got no calls, and were waiting for earlier ones
+    there were no calls
+    """
+}
+
+test "expectations in no order are all listed" {
+  var mock = Subject.new(), lines = ""
+  for number in 1..=7 {
+    mock.expect_calls("a", [0])
+    lines.add("#{number} \"a\" wanted 1 call, and got 0\n")
+  }
+
+  expect mock.report() == "{lines}there were no calls"
+}
+
+test "the count comes after the last that's listed, and leaves out an optional step" {
+  var mock = sequence(6)
+  mock.expect_next("seek", [0], times: :any_number)
+  expect not mock.report().contains("more expectations")
+
+  mock.expect_next("close", [0])
+  mock.expect_calls("ping", [0])
+  expect mock.report() == """
+    #1 "write" wanted 1 call, and got 0
+    #9 "ping" wanted 1 call, and got 0
+    6 more expectations got no calls, and were waiting for earlier ones
+    there were no calls
+    """
+}

@@ -265,8 +265,11 @@ fn Model.report(self) -> Text {
   if @should_pass() { return "" }
 
   var lines = copy @explanations
+  waiting = List
+    .filled_by(@wishes.size, index => index)
+    .filter(index => @is_short(index) and not @is_due(index))
   for index in 0..@wishes.size {
-    if not @is_short(index) { continue }
+    if not @is_short(index) or (waiting.size > 5 and waiting.has(index)) { continue }
     (least, most) = @bounds(index)
     wanted = if most == Int.max_value() {
       "at least {calls_text(least)}"
@@ -277,6 +280,11 @@ fn Model.report(self) -> Text {
     }
 
     lines.push("{@label(index)} wanted {wanted}, and got {@calls(index)}")
+  }
+
+  if waiting.size > 5 {
+    expect waiting.all(index => @calls(index) == 0)
+    lines.push("{waiting.size} more expectations got no calls, and were waiting for earlier ones")
   }
 
   lines.push(if @made.is_empty() { "there were no calls" } else { "the calls were:" })
@@ -456,6 +464,7 @@ test "the crowded runs include plenty that are shortened" {
   set_time_limit(120s)
   reports = List.filled_by(60, seed => play(u64(seed), crowd).report())
   expect reports.count(report => report.contains("more matched it")) >= 10
+  expect reports.count(report => report.contains("more expectations")) >= 10
 }
 
 test "the model's runs include plenty that pass, and plenty that don't" {

@@ -134,13 +134,10 @@ test "a long explanation spells out or counts everything" {
   var gateway = Gateway.new(), waiting = "", shortfalls = ""
   for step in 0..200 {
     charge = gateway.expect_calls(:exactly(:charge(step)), [:ok])
-    balance = gateway.expect_calls(:exactly(:balance), [:ok], after: [charge])
+    gateway.expect_calls(:exactly(:balance), [:ok], after: [charge])
     charge_label = "{charge} exactly(charge({step}))"
-    balance_label = "{balance} exactly(balance)"
     waiting.add("\n  the mock is waiting for {charge_label}")
-    for label in [charge_label, balance_label] {
-      shortfalls.add("\n{label} wanted 1 call, and got 0")
-    }
+    shortfalls.add("\n{charge_label} wanted 1 call, and got 0")
   }
 
   unexpected = """
@@ -150,7 +147,12 @@ test "a long explanation spells out or counts everything" {
     """
   expect gateway.call(:balance, matches) fails UnexpectedCall(failure)
     and "{failure}" == unexpected + waiting
-  report = "{unexpected}{shortfalls}\nthe calls were:\n  1. balance was unexpected"
+  report = """
+    {unexpected}{shortfalls}
+    200 more expectations got no calls, and were waiting for earlier ones
+    the calls were:
+      1. balance was unexpected
+    """
   expect gateway.verify() fails NotVerified(failure) and "{failure}" == report
 }
 
