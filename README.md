@@ -178,6 +178,8 @@ test "each word is measured once" {
 - `problems` has each unexpected call and each expectation that's short of calls once, and nothing
   else. `calls` has every call and `calls_to` every call that one expectation took, oldest first,
   including those that were passed on.
+- Which reasons and problems are picked for an explanation: all of them, apart from those that "Long
+  reports" says are counted. Each expectation that's left out got no calls, and is waiting for another.
 - Setting a mock up, calling a mock or a spy, and checking either one don't panic, unless your own
   code does or you give `calls_to` an id that isn't the mock's own.
 
@@ -186,9 +188,10 @@ any `matches` and any real function (proved.stet).
 
 The proofs stop at the data. These are only tested:
 
-- The words of a report and of a failure: that they give every problem and reason, name all that the
-  mock is waiting for, and quote text.
-- The order of problems and of reasons, and which reason is given when several are true.
+- The words of a report and of a failure: that they spell out what was picked and count the rest,
+  name all that the mock is waiting for, and quote text.
+- The order of problems and of reasons, and which reason is given when several are true. Picking the
+  first-added and the last-added reason relies on that order.
 - How a pattern is printed for its id, so that different texts give different ids.
 - The predicates in `args`, and `equal`.
 

@@ -29,10 +29,40 @@ fn long_sequence(steps: Size) {
   mock.verify()
 }
 
+// The code skips the first of 4,001 steps, so half of the others refuse each of its calls.
+fn skipped_step() {
+  var mock = Mock<Text, Int, Text>.new()
+  calls = List.filled_by(4_000, index => if index % 2 == 0 { "write" } else { "read" })
+  mock.expect_next("reset", [0])
+  for call in calls { mock.expect_next(call, [0]) }
+
+  var reasons = List<Text>(), listed = List<Text>()
+  for index, call in calls {
+    _ = mock.call(call, doubles.equal) catch _ { 0 }
+    reasons.push("call {index + 1}, \"{call}\", was unexpected")
+    reasons.push("  #{index % 2 + 2} \"{call}\" matched it, but had to wait for #1 \"reset\"")
+    reasons.push("  and 1999 more matched it, but couldn't take it")
+    listed.push("  {index + 1}. \"{call}\" was unexpected")
+  }
+
+  expected = """
+    {reasons.join("\n")}
+    #1 "reset" wanted 1 call, and got 0
+    4000 more expectations got no calls, and were waiting for earlier ones
+    the calls were:
+    {listed.join("\n")}
+    """
+  report = mock.report()
+  if report != expected or report.lines().size != 16_003 or report.size >= 1_000_000 {
+    fail WrongAnswer { run: "a skipped step" }
+  }
+}
+
 fn main() {
   start = Clock.monotonic()
   many_calls(1_000_000)
   middle = Clock.monotonic()
   long_sequence(10_000)
   Console.print("many calls: {middle - start}, a long sequence: {Clock.monotonic() - middle}")
+  skipped_step()
 }
