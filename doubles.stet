@@ -385,6 +385,7 @@ pub fn Mock.problems(self) -> List<Problem> {
 
   var problems = List<Problem>()
   for index, entry in @log {
+    // Each unexpected call so far has been listed once, and nothing else has.
     invariant every problem: Problem {
       is_reached = problem is :unexpected_call(at) and at < index
       problems.count_of(problem) == if is_reached and @has_problem(problem) { 1 } else { 0 }

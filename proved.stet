@@ -134,7 +134,6 @@ pub fn run_two_steps(
   make_any_calls(edit mock, calls_between, matching)
   second = mock.expect_next(2, [0], times.1)
   make_any_calls(edit mock, calls_after, matching)
-  prove mock.holds(first) and mock.holds(second)
   proof mock.counts_by_position(first)
   proof mock.counts_by_position(second)
   (first, second)

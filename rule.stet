@@ -88,6 +88,7 @@ pub fn decide(tallies: [Tally], matched: [Bool]) -> Decision {
       refusal.expectation.index < index and is_true(refusal, tallies)
     }
 
+    // Each expectation that has been considered so far has given one refusal.
     invariant every done in 0..tallies.size {
       refusals.count(refusal => refusal.expectation.index == done)
         == if done < index and is_considered(tallies, matched, done) { 1 } else { 0 }
