@@ -179,7 +179,7 @@ pub fn Mock.expect_calls(
   claim if succeeds {
     @has_added(old self, result, :expected, old pattern)
       and @has_script(result, old replies, times, ending)
-      and @tallies[result.index].after == after
+      and @tallies[result.index].after == after.map(id => id.index)
   }
 
   claim never panics
@@ -208,8 +208,7 @@ pub fn Mock.expect_next(
     @has_added(old self, result, :expected, old pattern)
       and @has_script(result, old replies, times, ending)
       and every index in 0..result.index {
-        @tallies[result.index].after.any(id => id.index == index)
-          == (old self).is_latest_expectation(index)
+        @tallies[result.index].after.has(index) == (old self).is_latest_expectation(index)
       }
   }
 
@@ -251,7 +250,7 @@ fn Mock.add(
 
   printed = Frozen.of(as_written([pattern]))
   @expectations.push(Expectation { pattern, script: answers })
-  @tallies.push(Tally { printed, kind, count: wanted, after })
+  @tallies.push(Tally { printed, kind, count: wanted, after: after.map(id => id.index) })
   proof order.order_is_kept(old @tallies, @tallies)
   id_at(@tallies, @tallies.size - 1)
 }

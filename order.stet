@@ -19,8 +19,8 @@ pub fn awaited(tallies: [Tally]) -> List<Size?> {
 
     var unmet: Size? = none
     for earlier in tally.after {
-      unmet = found[earlier.index]
-      if unmet is none and not tallies[earlier.index].is_met() { unmet = earlier.index }
+      unmet = found[earlier]
+      if unmet is none and not tallies[earlier].is_met() { unmet = earlier }
       if unmet is not none { break }
     }
 
@@ -45,8 +45,8 @@ pub fn overtakers(tallies: [Tally]) -> List<Size?> {
     for earlier in tally.after {
       invariant are_overtakers(tallies, found)
 
-      proof chains_join(tallies, earlier.index, index, started)
-      found[earlier.index] = started
+      proof chains_join(tallies, earlier, index, started)
+      found[earlier] = started
     }
   }
 
@@ -65,7 +65,7 @@ pub fn overtakers(tallies: [Tally]) -> List<Size?> {
 
 pub spec fn points_backward(tallies: [Tally]) -> Bool {
   every index, tally in tallies {
-    every earlier in tally.after { earlier.index < index }
+    every earlier in tally.after { earlier < index }
   }
 }
 
@@ -75,8 +75,7 @@ pub spec fn comes_before(tallies: [Tally], first: Int, second: Int) -> Bool {
   claim if result { 0 <= first < second < tallies.size }
 
   0 <= second < tallies.size and any earlier in tallies[second].after {
-    earlier.index < second
-      and (earlier.index == first or comes_before(tallies, first, earlier.index))
+    earlier < second and (earlier == first or comes_before(tallies, first, earlier))
   }
 }
 

@@ -23,7 +23,13 @@ pub table Kind | strictness: Int {
 }
 
 // What the rule knows about an expectation. `printed` is its pattern, which only goes into ids.
-pub data Tally { printed: Frozen<Text>, kind: Kind, count: Count, after: List<Id>, calls: Size = 0 }
+pub data Tally {
+  printed: Frozen<Text>,
+  kind: Kind,
+  count: Count,
+  after: List<Size>,
+  calls: Size = 0,
+}
 
 pub fn Tally.is_met(self) -> Bool { @calls >= @count.least }
 

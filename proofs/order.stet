@@ -14,7 +14,7 @@ spec fn are_overtakers(tallies: [Tally], found: [Size?]) -> Bool {
 spec fn is_marked_from(tallies: [Tally], found: [Size?], start: Int) -> Bool {
   found.size == tallies.size and every index, tally in tallies {
     if index >= start and (tally.calls > 0 or found[index] is not none) {
-      every earlier in tally.after { earlier.index < index and found[earlier.index] is not none }
+      every earlier in tally.after { earlier < index and found[earlier] is not none }
     }
   }
 }
@@ -27,13 +27,13 @@ proof fn chains_join(tallies: [Tally], first: Int, middle: Int, last: Int) {
 
   if not comes_before(tallies, middle, last) { return }
   prove every earlier in tallies[last].after {
-    if earlier.index < last
+    if earlier < last
         and comes_before(tallies, first, middle)
-        and comes_before(tallies, middle, earlier.index) {
-      comes_before(tallies, first, earlier.index)
+        and comes_before(tallies, middle, earlier) {
+      comes_before(tallies, first, earlier)
     }
   } by {
-    if earlier.index < last { chains_join(tallies, first, middle, earlier.index) }
+    if earlier < last { chains_join(tallies, first, middle, earlier) }
   }
 }
 
@@ -47,13 +47,11 @@ proof fn marks_follow_chains(tallies: [Tally], found: [Size?], first: Int, secon
 
   if not comes_before(tallies, first, second) { return }
   prove every earlier in tallies[second].after {
-    if comes_before(tallies, first, earlier.index)
-        and earlier.index < second
-        and found[earlier.index] is not none {
+    if comes_before(tallies, first, earlier) and earlier < second and found[earlier] is not none {
       found[first] is not none
     }
   } by {
-    if earlier.index < second { marks_follow_chains(tallies, found, first, earlier.index) }
+    if earlier < second { marks_follow_chains(tallies, found, first, earlier) }
   }
 }
 
