@@ -97,13 +97,15 @@ an optional can't be printed, so put such an argument in a `data` record.
 
 ### Ids
 
-A mock takes an id as its own exactly when it holds, at that id's position, a pattern that prints the
-same as the one that the id was given for. So a copy of a mock accepts the ids from before it was
-copied, and the ids in `log` and `problems` equal those that setup returned. Any other id fails the
-setup if it's in an `after`, and stops the test if it's given to `calls_to`.
+A mock takes an id as its own exactly when it holds, at that id's position, a pattern that prints
+the same as the one that the id was given for. Any other id fails the setup if it's in an `after`,
+and stops the test if it's given to `calls_to`. A copy of a mock accepts the ids from before it was
+copied, and the ids in `log` and `problems` equal those that setup returned.
 
 A plain value has no identity, so there's a limit: two mocks with the same printed pattern at the
 same position can't be told apart, and each accepts the other's id for it.
+
+A mock or an id can't be a `const`. To use one setup in several tests, build it in a function.
 
 ### The matching rule
 
@@ -178,8 +180,8 @@ test "each word is measured once" {
 - `problems` has each unexpected call and each expectation that's short of calls once, and nothing
   else. `calls` has every call and `calls_to` every call that one expectation took, oldest first,
   including those that were passed on.
-- Which reasons and problems are picked for an explanation: all of them, apart from those that "Long
-  reports" says are counted. Each expectation that's left out got no calls, and is waiting for another.
+- An explanation picks each reason and problem once, apart from those that "Long reports" says are
+  counted. Each expectation that it leaves out got no calls, and is waiting for another.
 - Setting a mock up, calling a mock or a spy, and checking either one don't panic, unless your own
   code does or you give `calls_to` an id that isn't the mock's own.
 
