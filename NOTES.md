@@ -45,12 +45,8 @@
 - An unexpected call gets one reason from each expectation of the strictest kind that matched it.
   Being forbidden comes before being full, and that before being out of order. If the rule did pick
   an expectation, and there was no real function to pass the call to, that's the only reason given.
-- Up to five reasons are all spelled out. Of more, an explanation gives that of the last-added
-  expectation that's full or too late, and that of the first-added with any other reason, in the
-  order that they were added. A last line counts the rest.
-- A report lists each expectation that's short of calls and isn't waiting for another. Up to five
-  that are short and waiting are listed among them. More are all replaced by one line, which comes
-  after the last that's listed, and counts them.
+- The two reasons in a shortened explanation come in the order that their expectations were added.
+  The line that counts waiting expectations comes after the last expectation that's listed.
 - A call that's too early is told of an expectation that isn't itself waiting. Its failure, like any
   unexpected call's, also names each one that's short of calls and isn't waiting for another.
 - Reports number calls and expectations from 1. `Id.index` and a problem's index start at 0.
