@@ -1,26 +1,29 @@
 # Notes
 
 ## Open questions about the spec
-- Does anyone need a mock or an id in a `const`? That doesn't compile, since an id shares its
-  pattern's text through a `Frozen`, which Stet keeps out of constants. A function that builds the
-  mock does the same job. A copy of the text in each id would allow it, but a million calls to a
-  2 KB pattern would then take 4 GB in place of 90 MB, and about 15 times as long.
+None.
 
 ## Rules that must always hold
-1. Verification passes exactly when every expectation got its calls, in any required order, and no
-   call was unexpected. Code that swallows a call's failure can't hide it.
+1. Verification passes exactly when every expectation and every loop is met, in any required order,
+   and no call was unexpected. Code that swallows a call's failure can't hide it.
 2. Each call goes to at most one expectation, by the one rule in README.md, and stays there.
-3. An unexpected call is logged, uses up no reply and counts toward nothing.
+3. An unexpected call is logged, uses up no reply, begins no round and counts toward nothing.
 4. No call gets through too often, too early or too late, or when it's forbidden, and no stub
    covers for one that does.
-5. Replies come in the order that they were scripted, and none is skipped.
+5. Replies come in the order that they were scripted, and none is skipped. A step's replies run on
+   from round to round.
 6. A spy calls the real function once for each call, and passes on its reply or failure unchanged.
 7. A mock holds just what the test asked for. No setup call loses or changes a pattern, a reply, a
-   count, an ending or an order.
+   count, an ending or an order. A loop is added whole or not at all.
 8. An explanation is true, and every problem and reason is either spelled out or counted, exactly
    once. `log` and `problems` hold them all, and `calls` and `calls_to` leave out no call.
 9. An id never stands for an expectation whose pattern prints differently, and a mock and its copies
    always accept the ids given before they were copied.
+10. No round begins, and nothing that follows a loop takes a call, while one of its rounds is
+    unfinished. Once something that follows it has taken a call, the loop takes no more.
+11. A call's round never changes.
+12. Loops change nothing for a mock that has none, and a call costs no more in a late round than in
+    an early one.
 
 ## Other rules
 - A call edits the mock that it's given, and the edit stays when the call fails. No call returns a
@@ -40,16 +43,25 @@
   doesn't keep the failure.
 - A setup call that fails changes nothing. An error about the count or the replies comes before one
   about an id, and of several bad ids, the error names the first in `after`.
+- Of several mistakes in a loop, the error is for the first of these: a step's count or replies,
+  step by step; a first step that needs no call; the count of rounds; an id. A step needs a reply
+  even if its loop allows no rounds.
+- A step with `times: :whole_script` wants one call for each reply in every round.
 - Ids compare patterns as a report prints them. So two Sets that are equal, but in different orders,
   give different ids, and the mocks that hold them aren't equal.
 - An unexpected call gets one reason from each expectation of the strictest kind that matched it.
   Being forbidden comes before being full, and that before being out of order. If the rule did pick
   an expectation, and there was no real function to pass the call to, that's the only reason given.
+- A step of a loop that was skipped is too late once something after the loop has taken a call. It
+  isn't told to wait for the first step, which can no longer come.
+- A loop that's short of rounds and also has an unfinished one is reported for the unfinished round.
 - The two reasons in a shortened explanation come in the order that their expectations were added.
   The line that counts waiting expectations comes after the last expectation that's listed.
 - A call that's too early is told of an expectation that isn't itself waiting. Its failure, like any
-  unexpected call's, also names each one that's short of calls and isn't waiting for another.
-- Reports number calls and expectations from 1. `Id.index` and a problem's index start at 0.
+  unexpected call's, also names each one that's short of calls and isn't waiting for another, and
+  one step for each such loop.
+- Reports number calls and expectations from 1. `Id.index` and a problem's index start at 0. Rounds
+  start at 1, in reports and as data.
 - A call or a pattern that's text or a Char is quoted and escaped, as it would be inside a variant.
   A type with its own `Shown` text is printed as it chooses, line breaks included.
 - Reports leave out replies, so that a reply type needn't be printable.
