@@ -1,4 +1,4 @@
-// How many calls an expectation wants.
+// How many calls an expectation wants, and how many rounds a loop does.
 
 // The count that a test asks for. `whole_script` is exactly one call for each step of the script.
 pub type Times =
@@ -9,7 +9,20 @@ pub type Times =
   | between(Size, Size)
   | any_number
 
-// From `least` to `most` calls, inclusive. If `most` is none, there's no upper limit.
+// The count of rounds that a test asks for. A loop has no script to take one from.
+pub type Rounds = exactly(Size) | at_least(Size) | at_most(Size) | between(Size, Size) | any_number
+
+pub fn Rounds.as_times(self) -> Times {
+  match self {
+    :exactly(rounds) => :exactly(rounds)
+    :at_least(least) => :at_least(least)
+    :at_most(most) => :at_most(most)
+    :between(least, most) => :between(least, most)
+    :any_number => :any_number
+  }
+}
+
+// From `least` to `most`, inclusive. If `most` is none, there's no upper limit.
 pub data Count { least: Size, most: Size? }
 
 // Returns the range that `times` stands for, or none if no number of calls would fit it.
@@ -38,6 +51,8 @@ Count is Shown {
 }
 
 pub fn calls_text(calls: Size) -> Text { calls.with_noun("call", "calls") }
+
+pub fn rounds_text(rounds: Size) -> Text { rounds.with_noun("round", "rounds") }
 
 // What each count means, as README.md words it, for the claims.
 

@@ -3,17 +3,18 @@
 
 pub module
 
-part explain
+part explain, loops
 
-import ./count { calls_text, count_for }
+import ./count { Count, calls_text, count_for, rounds_text }
 import ./order { comes_before, is_ready, points_backward }
 import ./quoting { as_written }
-import ./rule { Kind, Tally, id_at, is_own }
+import ./rule { Assignment, Kind, Loop, Tally, id_at, is_met, is_own }
 import ./script { Script }
 import ./spy
 
 pub type Id = rule.Id
 pub type Times = count.Times
+pub type Rounds = count.Rounds
 pub type Ending = script.Ending
 pub type Refusal = rule.Refusal
 pub type Obstacle = rule.Obstacle
@@ -27,7 +28,12 @@ pub type Outcome<Reply: Owned> =
   | passed_on(Id, Observed<Reply>)
   | unexpected(List<Refusal>)
 
-pub data Entry<Call: Owned, Reply: Owned> { call: Call, outcome: Outcome<Reply> }
+// A call has a round, counted from 1, just if a step of a loop took it.
+pub data Entry<Call: Owned, Reply: Owned> {
+  call: Call,
+  outcome: Outcome<Reply>,
+  round: Size? = none,
+}
 
 // The expectation that took this call, or none if it was unexpected.
 pub fn Entry.expectation(self) -> Id? {
@@ -63,6 +69,8 @@ pub type SetupError =
   | impossible_count
   | unknown_expectation(Id)
   | foreign_expectation(Id)
+  | no_first_call
+  | impossible_rounds
 
 SetupError is Shown {
   fn text(self) -> Text {
@@ -71,6 +79,8 @@ SetupError is Shown {
       :impossible_count => "the least number of calls is more than the most"
       :unknown_expectation(id) => "this mock has no expectation {id}"
       :foreign_expectation(id) => "{id} belongs to another mock"
+      :no_first_call => "a loop must begin with a step that needs a call"
+      :impossible_rounds => "the least number of rounds is more than the most"
     }
   }
 }
@@ -173,6 +183,7 @@ pub fn Mock.expect_calls(
         not is_unworkable and @is_first_bad(id, after) and id.index >= @tallies.size
       :foreign_expectation(id) =>
         not is_unworkable and @is_first_bad(id, after) and id.index < @tallies.size
+      :no_first_call | :impossible_rounds => false
     }
   }
 
@@ -200,7 +211,8 @@ pub fn Mock.expect_next(
     identical(self, old self) and match error {
       :no_replies => lacks_replies(old replies.size, times, ending)
       :impossible_count => times.is_impossible()
-      :unknown_expectation(_) | :foreign_expectation(_) => false
+      :unknown_expectation(_) | :foreign_expectation(_) | :no_first_call | :impossible_rounds =>
+        false
     }
   }
 
@@ -214,12 +226,13 @@ pub fn Mock.expect_next(
 
   claim never panics
 
-  var after = List<Id>()
-  if @tallies.find_last_where(tally => tally.kind is :expected) is some(index) {
-    after.push(id_at(@tallies, index))
-  }
+  @expect_calls(pattern, replies, times, ending, after: @end_of_sequence())
+}
 
-  @expect_calls(pattern, replies, times, ending, after)
+// The expectation that was added last, if there's any.
+fn Mock.end_of_sequence(self) -> List<Id> {
+  index = @tallies.find_last_where(tally => tally.kind is :expected) else return []
+  [id_at(@tallies, index)]
 }
 
 // Makes every matching call unexpected from now on, whatever else matches it.
@@ -242,17 +255,30 @@ fn Mock.add(
   times: Times,
   after: [Id],
 ) -> Id fails SetupError {
-  wanted = count_for(times, answers.steps()) else fail :impossible_count
-  if answers.steps() == 0 and wanted.most != 0 { fail :no_replies }
+  wanted = workable_count(times, answers.steps())
+  earlier = @positions_of(after)
+
+  printed = Frozen.of(as_written([pattern]))
+  @expectations.push(Expectation { pattern, script: answers })
+  @tallies.push(Tally { printed, kind, count: wanted, after: earlier })
+  proof order.order_is_kept(old @tallies, @tallies)
+  id_at(@tallies, @tallies.size - 1)
+}
+
+// The range that `times` stands for, if it's possible and the script can answer its calls.
+fn workable_count(times: Times, script_steps: Size) -> Count fails SetupError {
+  wanted = count_for(times, script_steps) else fail :impossible_count
+  if script_steps == 0 and wanted.most != 0 { fail :no_replies }
+  wanted
+}
+
+// The positions that an `after` stands for, if all its ids are this mock's own.
+fn Mock.positions_of(self, after: [Id]) -> List<Size> fails SetupError {
   if after.first_where(id => not is_own(@tallies, id)) is some(id) {
     fail if id.index < @tallies.size { :foreign_expectation(id) } else { :unknown_expectation(id) }
   }
 
-  printed = Frozen.of(as_written([pattern]))
-  @expectations.push(Expectation { pattern, script: answers })
-  @tallies.push(Tally { printed, kind, count: wanted, after: after.map(id => id.index) })
-  proof order.order_is_kept(old @tallies, @tallies)
-  id_at(@tallies, @tallies.size - 1)
+  after.map(id => id.index)
 }
 
 // Assigns a call to an expectation, logs it and returns its reply. `matches` says whether a pattern
@@ -270,8 +296,8 @@ pub fn Mock.call(edit self, take call: Call, matches: fn(Pattern, Call) -> Bool)
 
   claim never panics
 
-  id = @admit(call, matches, has_real_function: false)
-  @answer_from_script(id, call)
+  to = @admit(call, matches, has_real_function: false)
+  @answer_from_script(to, call)
 }
 
 // Like `call`, but if the script passes the call on, `real` answers it. A call that `real` fails
@@ -293,33 +319,35 @@ pub fn Mock.call_through<Call: Owned + Copy + Shown, Reply: Owned + Copy, Patter
 
   claim never panics
 
-  id = @admit(call, matches, has_real_function: true)
-  if not @passes_on(id) { return @answer_from_script(id, call) }
+  to = @admit(call, matches, has_real_function: true)
+  if not @passes_on(to.id) { return @answer_from_script(to, call) }
 
   reply = real(call) catch failure {
-    @record(Entry { call, outcome: :passed_on(id, :failed) })
+    @record(Entry { call, outcome: :passed_on(to.id, :failed), round: to.round })
     fail failure
   }
 
-  @record(Entry { call, outcome: :passed_on(id, :returned(reply)) })
+  @record(Entry { call, outcome: :passed_on(to.id, :returned(reply)), round: to.round })
   reply
 }
 
-// Returns the expectation that's to take a call, or else logs the call as unexpected and fails.
+// Returns where a call is to go, or else logs the call as unexpected and fails.
 fn Mock.admit(
   edit self,
   call: Call,
   matches: fn(Pattern, Call) -> Bool,
   has_real_function: Bool,
-) -> Id fails UnexpectedCall {
+) -> Assignment fails UnexpectedCall {
   claim if succeeds {
-    identical(self, old self) and is_own(@tallies, result) and rule.is_open(@tallies, result.index)
+    identical(self, old self)
+      and is_own(@tallies, result.id)
+      and rule.is_open(@tallies, result.id.index)
   }
 
   matched = @expectations.map(expectation => matches(expectation.pattern, call))
   refusals: List<Refusal> = match rule.decide(@tallies, matched) {
-    :assign(id) if has_real_function or not @passes_on(id) => return id
-    :assign(id) => [Refusal { expectation: id, obstacle: :no_real_function }]
+    :assign(to) if has_real_function or not @passes_on(to.id) => return to
+    :assign(to) => [Refusal { expectation: to.id, obstacle: :no_real_function }]
     :refuse(refusals) => refusals
   }
 
@@ -331,11 +359,14 @@ fn Mock.passes_on(self, id: Id) -> Bool {
   @expectations[id.index].script.passes_on(@tallies[id.index].calls)
 }
 
-fn Mock.answer_from_script(edit self, id: Id, take call: Call) -> Reply {
-  proved require is_own(@tallies, id) and rule.is_open(@tallies, id.index) and not @passes_on(id)
+fn Mock.answer_from_script(edit self, to: Assignment, take call: Call) -> Reply {
+  proved require is_own(@tallies, to.id)
+    and rule.is_open(@tallies, to.id.index)
+    and not @passes_on(to.id)
 
+  Assignment { id, round } = to
   reply = @expectations[id.index].script.reply(@tallies[id.index].calls)
-  @record(Entry { call, outcome: :scripted(id, reply) })
+  @record(Entry { call, outcome: :scripted(id, reply), round })
   reply
 }
 
@@ -344,7 +375,7 @@ fn Mock.record(edit self, take entry: Entry<Call, Reply>) {
   proved require if entry.expectation() is some(id) { rule.is_open(@tallies, id.index) }
   proved require entry.names_only(@tallies)
 
-  if entry.expectation() is some(id) { @tallies[id.index].calls += 1 }
+  if entry.expectation() is some(id) { rule.count_call(edit @tallies, id.index, entry.round) }
   proof order.order_is_kept(old @tallies, @tallies)
   @log.push(entry)
 }
@@ -393,7 +424,7 @@ pub fn Mock.problems(self) -> List<Problem> {
     if entry.outcome is :unexpected(_) { problems.push(:unexpected_call(index)) }
   }
 
-  for index, tally in @tallies {
+  for index in 0..@tallies.size {
     // Every problem has been listed once, apart from those of the expectations that are still
     // ahead.
     invariant every problem: Problem {
@@ -401,7 +432,7 @@ pub fn Mock.problems(self) -> List<Problem> {
       problems.count_of(problem) == if not is_ahead and @has_problem(problem) { 1 } else { 0 }
     }
 
-    if not tally.is_met() { problems.push(:too_few_calls(id_at(@tallies, index))) }
+    if not is_met(@tallies, index) { problems.push(:too_few_calls(id_at(@tallies, index))) }
   }
 
   problems
@@ -515,11 +546,13 @@ spec fn Mock.has_logged(self, before: Mock<Call, Reply, Pattern>, call: Call) ->
     and @tallies.size == before.tallies.size
     and every index, tally in before.tallies {
       is_taken = @log[before.log.size].expectation() is some(id) and id.index == index
-      Tally { printed, kind, count, after, calls } = @tallies[index]
+      Tally { printed, kind, count, after, calls, in_loop, round: _, calls_in_round: _ } =
+        @tallies[index]
       printed == tally.printed
         and kind == tally.kind
         and count == tally.count
         and after == tally.after
+        and in_loop == tally.in_loop
         and calls == tally.calls + if is_taken { 1 } else { 0 }
     }
 }

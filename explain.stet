@@ -74,7 +74,7 @@ fn Mock.explain(self, problem: Problem) -> Text {
 fn Mock.failure_of_last_call(self) -> UnexpectedCall {
   var explanation = @explain_unexpected(@log.size - 1)
   for index, awaited in order.awaited(@tallies) {
-    if awaited is none and not @tallies[index].is_met() {
+    if awaited is none and not is_met(@tallies, index) {
       explanation.add("\n  the mock is waiting for {@label(id_at(@tallies, index))}")
     }
   }
@@ -139,6 +139,8 @@ fn Mock.explain_refusal(self, refusal: Refusal) -> Text {
     :too_early(earlier) => "had to wait for {@label(earlier)}"
     :too_late(later) => "had to come before {@label(later)}"
     :no_real_function => "passes it on, which takes call_through and a real function"
+    :no_more_rounds =>
+      "its loop allows no more than {rounds_text(@tallies[refusal.expectation.index].round)}"
   }
 }
 

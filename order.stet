@@ -4,7 +4,7 @@
 
 part proofs/order
 
-import ./rule { Tally }
+import ./rule { Tally, is_met }
 
 // For each expectation, one that has to come before it and is still short of calls, if there's any.
 // It picks one that isn't itself waiting, since that's the call that could have been made.
@@ -20,7 +20,7 @@ pub fn awaited(tallies: [Tally]) -> List<Size?> {
     var unmet: Size? = none
     for earlier in tally.after {
       unmet = found[earlier]
-      if unmet is none and not tallies[earlier].is_met() { unmet = earlier }
+      if unmet is none and not is_met(tallies, earlier) { unmet = earlier }
       if unmet is not none { break }
     }
 
@@ -41,7 +41,7 @@ pub fn overtakers(tallies: [Tally]) -> List<Size?> {
     // Marks only go to earlier expectations, so each has its own by the time that it's reached.
     invariant is_marked_from(tallies, found, index)
 
-    started = if tally.calls > 0 { index } else { found[index] else continue }
+    started = if tally.calls_in_round > 0 { index } else { found[index] else continue }
     for earlier in tally.after {
       invariant are_overtakers(tallies, found)
 

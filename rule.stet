@@ -22,18 +22,53 @@ pub table Kind | strictness: Int {
   forbidden    | 3
 }
 
+// A loop's steps are the expectations from `first` to `last`, and each comes after the one before.
+pub data Loop { first: Size, last: Size, rounds: Count }
+
 // What the rule knows about an expectation. `printed` is its pattern, which only goes into ids.
+// Each step of a loop has the number of the loop's latest round, which is 0 until one begins. For
+// any other expectation it stays 0, and `calls_in_round` is all of its calls.
 pub data Tally {
   printed: Frozen<Text>,
   kind: Kind,
   count: Count,
   after: List<Size>,
   calls: Size = 0,
+  in_loop: Loop? = none,
+  round: Size = 0,
+  calls_in_round: Size = 0,
 }
 
-pub fn Tally.is_met(self) -> Bool { @calls >= @count.least }
+// A step can only be short of calls in a round that has begun.
+pub fn Tally.lacks_calls(self) -> Bool {
+  @calls_in_round < @count.least and (@in_loop is none or @round > 0)
+}
 
-fn Tally.is_full(self) -> Bool { @count.most is some(most) and @calls >= most }
+// Whether what comes after this expectation needn't wait for it. A loop's last step also answers
+// for the number of rounds, so the loop is met when each of its steps is.
+pub fn is_met(tallies: [Tally], index: Size) -> Bool {
+  tally = tallies[index]
+  lacks_rounds =
+    tally.in_loop is some(group) and index == group.last and tally.round < group.rounds.least
+  not tally.lacks_calls() and not lacks_rounds
+}
+
+fn Tally.is_full(self) -> Bool { @count.most is some(most) and @calls_in_round >= most }
+
+// Counts a call that `decide` has assigned, and begins its round if that's a new one.
+pub fn count_call(edit tallies: [Tally], index: Size, round: Size?) {
+  if tallies[index].in_loop is some(group)
+      and round is some(number)
+      and number > tallies[index].round {
+    for step in group.first..group.last + 1 {
+      tallies[step].round = number
+      tallies[step].calls_in_round = 0
+    }
+  }
+
+  tallies[index].calls += 1
+  tallies[index].calls_in_round += 1
+}
 
 // The id of the expectation at a position. No id is made anywhere else.
 pub fn id_at(tallies: [Tally], index: Size) -> Id { Id { index, printed: tallies[index].printed } }
@@ -46,9 +81,16 @@ pub fn is_own(tallies: [Tally], id: Id) -> Bool {
 }
 
 // Why an expectation didn't take a call that it matched. A call is too early while the named
-// expectation is short of calls, and too late once the named one has taken a call. The last case
-// is for a script that passes the call on, when the caller gave it nothing to pass it to.
-pub type Obstacle = forbidden | full | too_early(Id) | too_late(Id) | no_real_function
+// expectation is short of calls, and too late once the named one has taken a call.
+// `no_real_function` is for a script that passes the call on, when the caller gave it nothing to
+// pass it to. `no_more_rounds` is for the first step of a loop that has begun all that it allows.
+pub type Obstacle =
+  | forbidden
+  | full
+  | too_early(Id)
+  | too_late(Id)
+  | no_real_function
+  | no_more_rounds
 
 pub data Refusal { expectation: Id, obstacle: Obstacle }
 
@@ -62,6 +104,7 @@ Obstacle is Shown {
       :too_early(earlier) => "too_early({earlier})"
       :too_late(later) => "too_late({later})"
       :no_real_function => "no_real_function"
+      :no_more_rounds => "no_more_rounds"
     }
   }
 }
@@ -72,14 +115,17 @@ Refusal is Shown {
   }
 }
 
+// The expectation that's to take a call, and in which round if it's a step.
+pub data Assignment { id: Id, round: Size? }
+
 // If a call is refused and there are no refusals, no pattern matched it.
-pub type Decision = assign(Id) | refuse(List<Refusal>)
+pub type Decision = assign(Assignment) | refuse(List<Refusal>)
 
 // Decides which expectation takes a call, given whether each one's pattern matches it.
 pub fn decide(tallies: [Tally], matched: [Bool]) -> Decision {
   proved require matched.size == tallies.size and points_backward(tallies)
   claim match result {
-    :assign(id) => is_own(tallies, id) and is_taker(tallies, matched, id.index)
+    :assign(to) => is_own(tallies, to.id) and is_taker(tallies, matched, to.id.index)
     :refuse(_) => every index in 0..tallies.size { not may_take(tallies, matched, index) }
   }
 
@@ -102,8 +148,18 @@ pub fn decide(tallies: [Tally], matched: [Bool]) -> Decision {
 
     if not matched[index] or tally.kind != kind { continue }
     id = id_at(tallies, index)
-    obstacle =
-      obstacle_to(tallies, index, awaited[index], overtakers[index]) else return :assign(id)
+    var obstacle = obstacle_to(tallies, index, awaited[index], overtakers[index])
+      else return :assign(Assignment {
+        id,
+        round: if tally.in_loop is none { none } else { tally.round },
+      })
+
+    // A first step that isn't open in the latest round may still begin another.
+    if tally.in_loop is some(group) and index == group.first {
+      obstacle = obstacle_to_round(tallies, group, awaited[index], overtakers[group.last])
+        else return :assign(Assignment { id, round: tally.round + 1 })
+    }
+
     refusals.push(Refusal { expectation: id, obstacle })
   }
 
@@ -127,10 +183,30 @@ fn strictest_match(tallies: [Tally], matched: [Bool]) -> Kind {
   strictest
 }
 
+// What keeps an expectation from taking a call, in the latest round if it's a step.
 fn obstacle_to(tallies: [Tally], index: Size, awaited: Size?, overtaker: Size?) -> Obstacle? {
   tally = tallies[index]
   if tally.kind is :forbidden { return :forbidden }
   if tally.is_full() { return :full }
+  if awaited is some(earlier) { return :too_early(id_at(tallies, earlier)) }
+  if overtaker is some(later) { return :too_late(id_at(tallies, later)) }
+  if tally.in_loop is some(group) and tally.round == 0 {
+    return :too_early(id_at(tallies, group.first))
+  }
+
+  none
+}
+
+// What keeps a loop from beginning another round.
+fn obstacle_to_round(tallies: [Tally], group: Loop, awaited: Size?, overtaker: Size?) -> Obstacle? {
+  if group.rounds.most is some(most) and tallies[group.first].round >= most {
+    return :no_more_rounds
+  }
+
+  for step in group.first..group.last + 1 {
+    if tallies[step].lacks_calls() { return :too_early(id_at(tallies, step)) }
+  }
+
   if awaited is some(earlier) { return :too_early(id_at(tallies, earlier)) }
   if overtaker is some(later) { return :too_late(id_at(tallies, later)) }
   none
@@ -190,6 +266,6 @@ spec fn is_true(refusal: Refusal, tallies: [Tally]) -> Bool {
     :too_early(earlier) =>
       is_own(tallies, earlier) and order.is_awaited(tallies, index, earlier.index)
     :too_late(later) => is_own(tallies, later) and order.is_overtaker(tallies, index, later.index)
-    :no_real_function => false
+    :no_real_function | :no_more_rounds => false
   }
 }

@@ -231,6 +231,7 @@ fn Model.explain(edit self, call: Letter, refusals: [Refusal]) -> Text {
       :too_early(other) => "had to wait for {@label(other.index)}"
       :too_late(other) => "had to come before {@label(other.index)}"
       :no_real_function => "passes it on, which takes call_through and a real function"
+      :no_more_rounds => panic("the model has no loops")
     }
 
     text.add("\n  {@label(index)} matched it, but {reason}")
