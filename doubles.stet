@@ -278,7 +278,7 @@ fn Mock.positions_of(self, after: [Id]) -> List<Size> fails SetupError {
     fail if id.index < @tallies.size { :foreign_expectation(id) } else { :unknown_expectation(id) }
   }
 
-  after.map(id => id.index)
+  after.map(id => rule.end_of(@tallies, id.index))
 }
 
 // Assigns a call to an expectation, logs it and returns its reply. `matches` says whether a pattern

@@ -53,6 +53,16 @@ pub fn is_met(tallies: [Tally], index: Size) -> Bool {
   not tally.lacks_calls() and not lacks_rounds
 }
 
+// The expectation whose call would do for one that isn't met. If all that's lacking is another
+// round, that's the loop's first step.
+pub fn due_for(tallies: [Tally], unmet: Size) -> Size {
+  tally = tallies[unmet]
+  if tally.in_loop is some(group) and not tally.lacks_calls() { group.first } else { unmet }
+}
+
+// To come after any step is to come after its whole loop, and so after its last step.
+pub fn end_of(tallies: [Tally], index: Size) -> Size { tallies[index].in_loop?.last else index }
+
 fn Tally.is_full(self) -> Bool { @count.most is some(most) and @calls_in_round >= most }
 
 // Counts a call that `decide` has assigned, and begins its round if that's a new one.
@@ -188,7 +198,7 @@ fn obstacle_to(tallies: [Tally], index: Size, awaited: Size?, overtaker: Size?) 
   tally = tallies[index]
   if tally.kind is :forbidden { return :forbidden }
   if tally.is_full() { return :full }
-  if awaited is some(earlier) { return :too_early(id_at(tallies, earlier)) }
+  if awaited is some(earlier) { return :too_early(id_at(tallies, due_for(tallies, earlier))) }
   if overtaker is some(later) { return :too_late(id_at(tallies, later)) }
   if tally.in_loop is some(group) and tally.round == 0 {
     return :too_early(id_at(tallies, group.first))
@@ -207,7 +217,7 @@ fn obstacle_to_round(tallies: [Tally], group: Loop, awaited: Size?, overtaker: S
     if tallies[step].lacks_calls() { return :too_early(id_at(tallies, step)) }
   }
 
-  if awaited is some(earlier) { return :too_early(id_at(tallies, earlier)) }
+  if awaited is some(earlier) { return :too_early(id_at(tallies, due_for(tallies, earlier))) }
   if overtaker is some(later) { return :too_late(id_at(tallies, later)) }
   none
 }

@@ -17,3 +17,28 @@ pub fn send(edit mock: Subject, calls: Str) -> ignorable List<Int?> {
 
   replies
 }
+
+// "connect", then a loop of "begin", "write" (at least one call) and "commit", then "close".
+pub fn database() -> Subject {
+  var mock = Subject.new()
+  mock.expect_next("connect", [0])
+  mock.expect_next_loop([
+    Step("begin", [0]),
+    Step("write", [0], times: :at_least(1)),
+    Step("commit", [0]),
+  ])
+  mock.expect_next("close", [0])
+  mock
+}
+
+// The reasons that are given for the last of these calls, which has to be unexpected.
+pub fn reasons(take mock: Subject, calls: Str) -> List<Text> {
+  (earlier, last) = " {calls}".cut_last(' ')
+  send(edit mock, earlier)
+  _ = mock.call(last else "", doubles.equal) catch failure {
+    lines = failure.explanation.lines().filter(line => line.contains("matched it"))
+    return lines.map(line => "{line.trim_prefix("  ")}")
+  }
+
+  panic("the last call was taken")
+}
