@@ -40,13 +40,12 @@ pub fn count_for(times: Times, script_steps: Size) -> Count? {
   }
 }
 
-Count is Shown {
-  fn text(self) -> Text {
-    match @most {
-      none => "at least {calls_text(@least)}"
-      some(most) if most == @least => calls_text(most)
-      some(most) => "{@least} to {calls_text(most)}"
-    }
+// The range in words. `counted` is calls_text or rounds_text.
+pub fn Count.in_words(self, counted: fn(Size) -> Text) -> Text {
+  match @most {
+    none => "at least {counted(@least)}"
+    some(most) if most == @least => counted(most)
+    some(most) => "{@least} to {counted(most)}"
   }
 }
 

@@ -389,8 +389,10 @@ pub fn Mock.verify(self) fails NotVerified {
   if not @problems().is_empty() { fail NotVerified { report: @report() } }
 }
 
-// A reason that verification fails. An unexpected call is given by its index in the log.
-pub type Problem = unexpected_call(Size) | too_few_calls(Id)
+// A reason that verification fails. An unexpected call is given by its index in the log. A loop
+// that isn't met is one problem: too few calls to the first step that's short in its unfinished
+// round, or else too few rounds, which names its first step.
+pub type Problem = unexpected_call(Size) | too_few_calls(Id) | too_few_rounds(Id)
 
 // An id holds text, so Stet doesn't let another package print a problem by its parts.
 Problem is Shown {
@@ -398,12 +400,13 @@ Problem is Shown {
     match self {
       :unexpected_call(index) => "unexpected_call({index})"
       :too_few_calls(id) => "too_few_calls({id})"
+      :too_few_rounds(id) => "too_few_rounds({id})"
     }
   }
 }
 
-// Everything that's wrong so far: the unexpected calls, and then the expectations that are short
-// of calls. A call that was one too many, or out of order, is among the first.
+// Everything that's wrong so far: the unexpected calls, and then the expectations and loops that
+// aren't met. A call that was one too many, or out of order, is among the first.
 pub fn Mock.problems(self) -> List<Problem> {
   claim result.is_empty() == @is_satisfied()
   claim every problem in result { @has_problem(problem) }
@@ -424,7 +427,7 @@ pub fn Mock.problems(self) -> List<Problem> {
     if entry.outcome is :unexpected(_) { problems.push(:unexpected_call(index)) }
   }
 
-  for index in 0..@tallies.size {
+  for index, tally in @tallies {
     // Every problem has been listed once, apart from those of the expectations that are still
     // ahead.
     invariant every problem: Problem {
@@ -432,10 +435,25 @@ pub fn Mock.problems(self) -> List<Problem> {
       problems.count_of(problem) == if not is_ahead and @has_problem(problem) { 1 } else { 0 }
     }
 
-    if not is_met(@tallies, index) { problems.push(:too_few_calls(id_at(@tallies, index))) }
+    if tally.in_loop is some(group) {
+      if index == group.first and shortfall_of(@tallies, group) is some(problem) {
+        problems.push(problem)
+      }
+    } else if tally.lacks_calls() {
+      problems.push(:too_few_calls(id_at(@tallies, index)))
+    }
   }
 
   problems
+}
+
+fn shortfall_of(tallies: [Tally], group: Loop) -> Problem? {
+  if rule.short_step(tallies, group) is some(step) { return :too_few_calls(id_at(tallies, step)) }
+  if tallies[group.first].round < group.rounds.least {
+    return :too_few_rounds(id_at(tallies, group.first))
+  }
+
+  none
 }
 
 // Every call so far, expected or not, oldest first.
@@ -481,6 +499,7 @@ spec fn Mock.has_problem(self, problem: Problem) -> Bool {
     :unexpected_call(index) => index < @log.size and @log[index].outcome is :unexpected(_)
     :too_few_calls(id) =>
       is_own(@tallies, id) and calls_taken(@log, id.index) < @tallies[id.index].count.least
+    :too_few_rounds(id) => is_own(@tallies, id)
   }
 }
 

@@ -23,7 +23,8 @@ pub fn Mock.report(self) -> Text {
 
   lines.push(if @log.is_empty() { "there were no calls" } else { "the calls were:" })
   for index, entry in @log {
-    fate = if entry.expectation() is some(id) { "went to {id}" } else { "was unexpected" }
+    var fate = if entry.expectation() is some(id) { "went to {id}" } else { "was unexpected" }
+    if entry.round is some(round) { fate.add(" in round {round}") }
     lines.push("  {index + 1}. {as_written([entry.call])} {fate}")
   }
 
@@ -49,7 +50,8 @@ fn Mock.problems_to_list(self, problems: [Problem]) -> List<Problem> {
 
   awaited = order.awaited(@tallies)
   due = problems.filter(
-    problem => not (problem is :too_few_calls(id) and awaited[id.index] is not none)
+    problem => not (problem is :too_few_calls(id) | :too_few_rounds(id)
+      and awaited[id.index] is not none)
   )
   if problems.size - due.size > most_spelled_out { due } else { problems }
 }
@@ -65,7 +67,13 @@ fn Mock.explain(self, problem: Problem) -> Text {
     :unexpected_call(index) => @explain_unexpected(index)
     :too_few_calls(id) => {
       tally = @tallies[id.index]
-      "{@label(id)} wanted {tally.count}, and got {tally.calls}"
+      when: Text = if tally.in_loop is none { "" } else { " in round {tally.round}" }
+      "{@label(id)} wanted {tally.count.in_words(calls_text)}{when}, and got {tally.calls_in_round}"
+    }
+    :too_few_rounds(id) => {
+      tally = @tallies[id.index]
+      group = tally.in_loop else panic("only a loop has rounds")
+      "the loop from {@label(id)} wanted {group.rounds.in_words(rounds_text)}, and got {tally.round}"
     }
   }
 }
@@ -75,7 +83,8 @@ fn Mock.failure_of_last_call(self) -> UnexpectedCall {
   var explanation = @explain_unexpected(@log.size - 1)
   for index, awaited in order.awaited(@tallies) {
     if awaited is none and not is_met(@tallies, index) {
-      explanation.add("\n  the mock is waiting for {@label(id_at(@tallies, index))}")
+      due = id_at(@tallies, rule.due_for(@tallies, index))
+      explanation.add("\n  the mock is waiting for {@label(due)}")
     }
   }
 
@@ -121,26 +130,34 @@ fn reasons_to_give(refusals: [Refusal]) -> List<Size> {
   chosen.sorted()
 }
 
-fn is_past(refusal: Refusal) -> Bool { refusal.obstacle is :full | :too_late(_) }
+fn is_past(refusal: Refusal) -> Bool { refusal.obstacle is :full | :no_more_rounds | :too_late(_) }
 
 // Whether this is the last reason that's "full" or "too late", or the first that's anything else.
 spec fn is_nearest(refusals: [Refusal], at: Int) -> Bool {
-  if refusals[at].obstacle is :full | :too_late(_) {
-    every later in at + 1..refusals.size { refusals[later].obstacle is not :full | :too_late(_) }
+  if refusals[at].obstacle is :full | :no_more_rounds | :too_late(_) {
+    every later in at + 1..refusals.size {
+      refusals[later].obstacle is not :full | :no_more_rounds | :too_late(_)
+    }
   } else {
-    every earlier in 0..at { refusals[earlier].obstacle is :full | :too_late(_) }
+    every earlier in 0..at {
+      refusals[earlier].obstacle is :full | :no_more_rounds | :too_late(_)
+    }
   }
 }
 
 fn Mock.explain_refusal(self, refusal: Refusal) -> Text {
+  tally = @tallies[refusal.expectation.index]
   match refusal.obstacle {
     :forbidden => "is forbidden"
-    :full => "allows no more than {calls_text(@tallies[refusal.expectation.index].calls)}"
+    :full => {
+      // A report may come in a later round, when the step is no longer full.
+      most = tally.count.most else panic("only a count with a limit can be full")
+      "allows no more than {calls_text(most)}{if tally.in_loop is none { "" } else { " in a round" }}"
+    }
     :too_early(earlier) => "had to wait for {@label(earlier)}"
     :too_late(later) => "had to come before {@label(later)}"
     :no_real_function => "passes it on, which takes call_through and a real function"
-    :no_more_rounds =>
-      "its loop allows no more than {rounds_text(@tallies[refusal.expectation.index].round)}"
+    :no_more_rounds => "its loop allows no more than {rounds_text(tally.round)}"
   }
 }
 

@@ -53,6 +53,15 @@ pub fn is_met(tallies: [Tally], index: Size) -> Bool {
   not tally.lacks_calls() and not lacks_rounds
 }
 
+// The first step that's short of calls in a loop's latest round, if that's unfinished.
+pub fn short_step(tallies: [Tally], group: Loop) -> Size? {
+  for step in group.first..group.last + 1 {
+    if tallies[step].lacks_calls() { return step }
+  }
+
+  none
+}
+
 // The expectation whose call would do for one that isn't met. If all that's lacking is another
 // round, that's the loop's first step.
 pub fn due_for(tallies: [Tally], unmet: Size) -> Size {
@@ -213,10 +222,7 @@ fn obstacle_to_round(tallies: [Tally], group: Loop, awaited: Size?, overtaker: S
     return :no_more_rounds
   }
 
-  for step in group.first..group.last + 1 {
-    if tallies[step].lacks_calls() { return :too_early(id_at(tallies, step)) }
-  }
-
+  if short_step(tallies, group) is some(step) { return :too_early(id_at(tallies, step)) }
   if awaited is some(earlier) { return :too_early(id_at(tallies, due_for(tallies, earlier))) }
   if overtaker is some(later) { return :too_late(id_at(tallies, later)) }
   none
