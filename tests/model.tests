@@ -1,6 +1,8 @@
 // Compares a Mock with a slow model that's written from README.md. The model keeps no counts, works
 // everything out from its log, and calls none of the package's code, except to come by ids.
-import doubles { Ending, Id, Mock, Obstacle, Problem, Refusal, SetupError, Times, UnexpectedCall }
+import doubles {
+  Ending, Id, Mock, Obstacle, Problem, Refusal, Rounds, SetupError, Step, Times, UnexpectedCall,
+}
 import random
 
 // With only three calls, patterns often overlap. A pattern is the list of calls that it matches.
@@ -31,6 +33,12 @@ data Wish {
   is_next: Bool = false,  // It's added by expect_next, which works out `after` for itself.
 }
 
+// The steps of a loop are wishes too. The first has the `after` or `is_next` for them all.
+data LoopWish { steps: List<Wish>, rounds: Rounds }
+
+// A loop that has been added, and the positions of its steps.
+data Group { steps: List<Int>, least: Int, most: Int }
+
 // The real function that a call comes with. Its reply or its failure counts as `real_reply`.
 type Real = absent | replies | breaks
 data RealFailure {}
@@ -45,16 +53,48 @@ type Model {
   // These have an item for each wish.
   wishes: List<Wish> = [],
   ids: List<Id> = [],
+  groups: List<Group?> = [],
 
   // These have an item for each call.
   made: List<Letter> = [],
   takers: List<Int?> = [],
+  rounds: List<Int?> = [],
 
   // This has one for each call that was unexpected.
   explanations: List<Text> = [],
 }
 
 fn Model.calls(self, wish: Int) -> Int { @takers.count(taker => taker == wish) }
+
+fn Model.calls_in(self, wish: Int, round: Int?) -> Int {
+  List.filled_by(@takers.size, at => at).count(at => @takers[at] == wish and @rounds[at] == round)
+}
+
+// The steps of a wish's loop, or else just the wish.
+fn Model.whole(self, wish: Int) -> List<Int> {
+  if @groups[wish] is some(group) { group.steps } else { [wish] }
+}
+
+fn Model.begun(self, wish: Int) -> Int {
+  steps = @whole(wish)
+  var begun = 0
+  for at, taker in @takers {
+    if taker is some(step) and steps.has(step) { begun = max(begun, @rounds[at] else 0) }
+  }
+
+  begun
+}
+
+// A step's calls in the latest round, or all the calls of any other wish.
+fn Model.latest_calls(self, wish: Int) -> Int {
+  if @groups[wish] is none { @calls(wish) } else { @calls_in(wish, @begun(wish)) }
+}
+
+// The first step that's short in the unfinished round of this wish's loop.
+fn Model.short_step(self, wish: Int) -> Int? {
+  if @begun(wish) == 0 { return none }
+  @whole(wish).first_where(step => @latest_calls(step) < @bounds(step).0)
+}
 
 fn Model.bounds(self, index: Int) -> (Int, Int) { @wishes[index].bounds() }
 
@@ -70,18 +110,20 @@ fn Wish.bounds(self) -> (Int, Int) {
   }
 }
 
-// Adds a wish, or else returns the errors that its setup may give.
-fn Model.add(edit self, take wish: Wish) -> List<SetupError> {
+fn Wish.mistakes(self) -> List<SetupError> {
   var mistakes = List<SetupError>()
-  (least, most) = wish.bounds()
+  (least, most) = @bounds()
   if least > most { mistakes.push(:impossible_count) }
-  if wish.role is not :forbidden
-      and wish.replies.is_empty()
-      and wish.ending is not :pass_on
-      and most > 0 {
+  if @role is not :forbidden and @replies.is_empty() and @ending is not :pass_on and most > 0 {
     mistakes.push(:no_replies)
   }
 
+  mistakes
+}
+
+// Adds a wish, or else returns the errors that its setup may give.
+fn Model.add(edit self, take wish: Wish) -> List<SetupError> {
+  var mistakes = wish.mistakes()
   for named in wish.after {
     if not mistakes.is_empty() { break }
     if named.index >= @wishes.size {
@@ -100,20 +142,71 @@ fn Model.add(edit self, take wish: Wish) -> List<SetupError> {
   if mistakes.is_empty() {
     @ids.push(Named { index: @wishes.size, pattern: wish.pattern }.id())
     @wishes.push(wish)
+    @groups.push(none)
   }
 
   mistakes
 }
 
+fn Model.add_loop(edit self, wish: LoopWish) -> List<SetupError> {
+  if wish.steps.first_where(step => not step.mistakes().is_empty()) is some(step) {
+    return step.mistakes()
+  }
+
+  if wish.steps.is_empty() or wish.steps[0].bounds().0 == 0 { return [:no_first_call] }
+  (least, most): (Int, Int) = match wish.rounds {
+    :exactly(rounds) => (rounds, rounds)
+    :at_least(fewest) => (fewest, Int.max_value())
+    :at_most(limit) => (0, limit)
+    :between(fewest, limit) => (fewest, limit)
+    :any_number => (0, Int.max_value())
+  }
+
+  if least > most { return [:impossible_rounds] }
+
+  // Only the first step has ids that could be wrong.
+  steps = List.filled_by(wish.steps.size, at => @wishes.size + at)
+  for step in wish.steps {
+    mistakes = @add(step)
+    if not mistakes.is_empty() { return mistakes }
+  }
+
+  for step in steps { @groups[step] = Group { steps, least, most } }
+  []
+}
+
+// This takes each loop as a whole, so no step precedes another of its own loop.
 fn Model.precedes(self, first: Int, second: Int) -> Bool {
-  @wishes[second].after.any(earlier => earlier.index == first or @precedes(first, earlier.index))
+  @wishes[@whole(second)[0]].after.any(
+    earlier => @whole(earlier.index).has(first) or @precedes(first, earlier.index)
+  )
+}
+
+// Whether all that precedes a wish is met, and nothing that it precedes has begun.
+fn Model.has_its_turn(self, index: Int) -> Bool {
+  every other in 0..@wishes.size {
+    not (@precedes(other, index) and @is_short(other))
+      and not (@precedes(index, other) and @calls(other) > 0)
+  }
+}
+
+fn Model.is_open_in_latest_round(self, index: Int) -> Bool {
+  (@groups[index] is none or @begun(index) > 0)
+    and @latest_calls(index) < @bounds(index).1
+    and @has_its_turn(index)
+    and every step in @whole(index) {
+      not (step < index and @latest_calls(step) < @bounds(step).0)
+        and not (step > index and @latest_calls(step) > 0)
+    }
 }
 
 fn Model.is_open(self, index: Int) -> Bool {
-  @calls(index) < @bounds(index).1 and every other in 0..@wishes.size {
-    not (@precedes(other, index) and @calls(other) < @bounds(other).0)
-      and not (@precedes(index, other) and @calls(other) > 0)
-  }
+  if @is_open_in_latest_round(index) { return true }
+  group = @groups[index] else return false
+  index == group.steps[0]
+    and @short_step(index) is none
+    and @begun(index) < group.most
+    and @has_its_turn(index)
 }
 
 fn Model.matching(self, role: Role, call: Letter) -> List<Int> {
@@ -155,8 +248,14 @@ fn Model.call(edit self, call: Letter, has_real: Bool) -> Int? {
     }
   }
 
+  var round: Int? = none
+  if taker is some(index) and @groups[index] is not none {
+    round = @begun(index) + if @is_open_in_latest_round(index) { 0 } else { 1 }
+  }
+
   @made.push(call)
   @takers.push(taker)
+  @rounds.push(round)
   reply
 }
 
@@ -164,32 +263,70 @@ fn Model.call(edit self, call: Letter, has_real: Bool) -> Int? {
 fn Model.should_pass(self) -> Bool {
   if @takers.has(none) { return false }
   takers = @takers.filter_map(taker => taker)
-  (every i in 0..@wishes.size { @bounds(i).0 <= @calls(i) <= @bounds(i).1 })
-    and every later in 0..takers.size {
-      every sooner in 0..later { not @precedes(takers[later], takers[sooner]) }
+  (every index in 0..@wishes.size { @has_right_counts(index) }) and every later in 0..takers.size {
+    every sooner in 0..later {
+      if @whole(takers[later]).has(takers[sooner]) {
+        (@rounds[sooner] else 0, takers[sooner]) <= (@rounds[later] else 0, takers[later])
+      } else {
+        not @precedes(takers[later], takers[sooner])
+      }
     }
+  }
 }
 
-fn Model.is_short(self, index: Int) -> Bool { @calls(index) < @bounds(index).0 }
+fn Model.has_right_counts(self, index: Int) -> Bool {
+  (least, most) = @bounds(index)
+  group = @groups[index] else return least <= @calls(index) <= most
+  group.least <= @begun(index) <= group.most
+    and every round in 1..=@begun(index) { least <= @calls_in(index, round) <= most }
+}
 
-// Whether it's short of calls, and nothing that comes before it is.
-fn Model.is_due(self, index: Int) -> Bool {
-  @is_short(index)
-    and every other in 0..index { not (@precedes(other, index) and @is_short(other)) }
+// For a step, this is whether its loop isn't met.
+fn Model.is_short(self, index: Int) -> Bool {
+  group = @groups[index] else return @calls(index) < @bounds(index).0
+  @begun(index) < group.least or @short_step(index) is not none
+}
+
+// Each wish that's short of calls, and for each loop that isn't met, the step to wait for.
+fn Model.shortfalls(self) -> List<Int> {
+  List
+    .filled_by(@wishes.size, index => index)
+    .filter(index => @is_short(index) and index == (@short_step(index) else @whole(index)[0]))
+}
+
+// The shortfalls that don't come after another.
+fn Model.due(self) -> List<Int> {
+  short = @shortfalls()
+  short.filter(index => not short.any(other => @precedes(other, index)))
 }
 
 // The reasons that a wish may give for refusing a call. Where several others are in its way, it may
 // name any of them.
 fn Model.obstacles(self, index: Int) -> List<Obstacle> {
   if @wishes[index].role is :forbidden { return [:forbidden] }
-  if @calls(index) == @bounds(index).1 { return [:full] }
   if @is_open(index) { return [:no_real_function] }
+  steps = @whole(index)
+  if @groups[index] is some(group) and index == steps[0] {
+    if @begun(index) == group.most { return [:no_more_rounds] }
+    if @short_step(index) is some(step) { return [:too_early(@ids[step])] }
+  } else if @latest_calls(index) == @bounds(index).1 {
+    return [:full]
+  }
 
   var obstacles = List<Obstacle>()
-  for other in 0..@wishes.size {
-    if @precedes(other, index) and @is_due(other) { obstacles.push(:too_early(@ids[other])) }
+  for other in @due() {
+    if @precedes(other, index) { obstacles.push(:too_early(@ids[other])) }
+  }
 
+  for other in 0..@wishes.size {
     if @precedes(index, other) and @calls(other) > 0 { obstacles.push(:too_late(@ids[other])) }
+  }
+
+  if index == steps[0] { return obstacles }
+  if @begun(index) == 0 and obstacles.is_empty() { return [:too_early(@ids[steps[0]])] }
+  if @short_step(index) is some(step) and step < index { return [:too_early(@ids[step])] }
+  for step in steps {
+    if step > index and @latest_calls(step) > 0 { obstacles.push(:too_late(@ids[step])) }
   }
 
   obstacles
@@ -197,12 +334,17 @@ fn Model.obstacles(self, index: Int) -> List<Obstacle> {
 
 fn Model.label(self, index: Int) -> Text { "#{index + 1} {@wishes[index].pattern}" }
 
-fn calls_text(calls: Int) -> Text {
-  if calls == 1 { "1 call" } else { "{calls} calls" }
+fn counted(number: Int, noun: Str) -> Text {
+  if number == 1 { "1 {noun}" } else { "{number} {noun}s" }
+}
+
+fn range_text(least: Int, most: Int, noun: Str) -> Text {
+  if most == Int.max_value() { return "at least {counted(least, noun)}" }
+  if most == least { counted(most, noun) } else { "{least} to {counted(most, noun)}" }
 }
 
 fn is_spelled_out(refusal: Refusal, all: [Refusal]) -> Bool {
-  behind = all.filter(each => each.obstacle is :full | :too_late(_))
+  behind = all.filter(each => each.obstacle is :full | :no_more_rounds | :too_late(_))
   others = all.filter(each => not behind.has(each))
   all.size <= 5
     or behind.max_by(each => each.expectation.index) == refusal
@@ -227,11 +369,12 @@ fn Model.explain(edit self, call: Letter, refusals: [Refusal]) -> Text {
 
     reason: Text = match refusal.obstacle {
       :forbidden => "is forbidden"
-      :full => "allows no more than {calls_text(@bounds(index).1)}"
+      :full if @groups[index] is none => "allows no more than {counted(@bounds(index).1, "call")}"
+      :full => "allows no more than {counted(@bounds(index).1, "call")} in a round"
       :too_early(other) => "had to wait for {@label(other.index)}"
       :too_late(other) => "had to come before {@label(other.index)}"
       :no_real_function => "passes it on, which takes call_through and a real function"
-      :no_more_rounds => panic("the model has no loops")
+      :no_more_rounds => "its loop allows no more than {counted(@begun(index), "round")}"
     }
 
     text.add("\n  {@label(index)} matched it, but {reason}")
@@ -242,9 +385,7 @@ fn Model.explain(edit self, call: Letter, refusals: [Refusal]) -> Text {
   }
 
   @explanations.push(text)
-  for index in 0..@wishes.size {
-    if @is_due(index) { text.add("\n  the mock is waiting for {@label(index)}") }
-  }
+  for index in @due() { text.add("\n  the mock is waiting for {@label(index)}") }
 
   text
 }
@@ -255,32 +396,39 @@ fn Model.problems(self) -> List<Problem> {
     if taker is none { problems.push(:unexpected_call(index)) }
   }
 
-  for index in 0..@wishes.size {
-    if @is_short(index) { problems.push(:too_few_calls(@ids[index])) }
+  for index in @shortfalls() {
+    id = @ids[index]
+    problems.push(if @lacks_rounds(index) { :too_few_rounds(id) } else { :too_few_calls(id) })
   }
 
   problems
+}
+
+// Whether a shortfall is that of a loop with no unfinished round.
+fn Model.lacks_rounds(self, index: Int) -> Bool {
+  @groups[index] is not none and @short_step(index) is none
+}
+
+fn Model.shortfall_text(self, index: Int) -> Text {
+  (least, most) = @bounds(index)
+  wanted = "{@label(index)} wanted {range_text(least, most, "call")}"
+  group = @groups[index] else return "{wanted}, and got {@calls(index)}"
+  if not @lacks_rounds(index) {
+    return "{wanted} in round {@begun(index)}, and got {@latest_calls(index)}"
+  }
+
+  rounds = range_text(group.least, group.most, "round")
+  "the loop from {@label(index)} wanted {rounds}, and got {@begun(index)}"
 }
 
 fn Model.report(self) -> Text {
   if @should_pass() { return "" }
 
   var lines = copy @explanations
-  waiting = List
-    .filled_by(@wishes.size, index => index)
-    .filter(index => @is_short(index) and not @is_due(index))
-  for index in 0..@wishes.size {
-    if not @is_short(index) or (waiting.size > 5 and waiting.has(index)) { continue }
-    (least, most) = @bounds(index)
-    wanted = if most == Int.max_value() {
-      "at least {calls_text(least)}"
-    } else if most == least {
-      calls_text(most)
-    } else {
-      "{least} to {calls_text(most)}"
-    }
-
-    lines.push("{@label(index)} wanted {wanted}, and got {@calls(index)}")
+  due = @due()
+  waiting = @shortfalls().filter(index => not due.has(index))
+  for index in if waiting.size > 5 { due } else { @shortfalls() } {
+    lines.push(@shortfall_text(index))
   }
 
   if waiting.size > 5 {
@@ -291,7 +439,8 @@ fn Model.report(self) -> Text {
   lines.push(if @made.is_empty() { "there were no calls" } else { "the calls were:" })
   for index, taker in @takers {
     fate = if taker is some(wish) { "went to #{wish + 1}" } else { "was unexpected" }
-    lines.push("  {index + 1}. {@made[index]} {fate}")
+    when: Text = if @rounds[index] is some(round) { " in round {round}" } else { "" }
+    lines.push("  {index + 1}. {@made[index]} {fate}{when}")
   }
 
   lines.join("\n")
@@ -370,6 +519,64 @@ fn draw_step(edit rng: random.Rng, existing: Int) -> Wish {
   }
 }
 
+// Most loops can be set up, and follow what was added last.
+fn draw_loop(edit rng: random.Rng, wishes: [Wish]) -> LoopWish {
+  var steps = List<Wish>()
+  for at in 0..if rng.below(30) == 0 { 0 } else { 1 + rng.below(3) } {
+    drawn = draw_wish(edit rng, wishes)
+    is_plain = rng.below(if at == 0 { 8 } else { 2 }) > 0
+    choices: List<Times> = [:exactly(1), :exactly(1), :between(1, 2), :at_least(1)]
+    steps.push(Wish {
+      ..drawn,
+      role: :expected,
+      replies: List.filled_by(
+        if is_plain { 3 } else { drawn.replies.size },
+        n => (wishes.size + at) * 10 + n,
+      ),
+      times: if is_plain { choices[rng.below(choices.size)] } else { drawn.times },
+      after: if at == 0 { drawn.after } else { [] },
+      is_next: at == 0 and rng.below(3) > 0,
+    })
+  }
+
+  low = rng.below(3)
+  high = low + rng.below(3)
+  choices: List<Rounds> = [
+    :exactly(low),
+    :at_least(low),
+    :at_most(high),
+    :between(low, high),
+    :any_number,
+  ]
+  rounds: Rounds = if rng.below(30) == 0 {
+    :between(high, low)
+  } else {
+    choices[rng.below(choices.size)]
+  }
+
+  LoopWish { steps, rounds }
+}
+
+fn add_loop_to_mock(edit mock: Subject, wish: LoopWish) -> List<Id> {
+  steps = wish.steps.map(step => Step.new(step.pattern, step.replies, step.times, step.ending))
+  first = wish.steps.first() else return mock.expect_loop(steps, wish.rounds)
+  if first.is_next { return mock.expect_next_loop(steps, wish.rounds) }
+  mock.expect_loop(steps, wish.rounds, first.after.map(named => named.id()))
+}
+
+fn add_loop_to_both(edit mock: Subject, edit model: Model, take wish: LoopWish) {
+  // expect_next_loop has no ids to get wrong.
+  if not wish.steps.is_empty() and wish.steps[0].is_next { wish.steps[0].after = [] }
+  before = copy mock
+  mistakes = model.add_loop(wish)
+  if mistakes.is_empty() {
+    expect add_loop_to_mock(edit mock, wish) == model.ids.last_items(wish.steps.size)
+  } else {
+    expect add_loop_to_mock(edit mock, wish) fails SetupError(error) and mistakes.has(error)
+    expect mock == before
+  }
+}
+
 fn add_to_mock(edit mock: Subject, wish: Wish) -> Id {
   Wish { role, pattern, replies, ending, times, after, is_next } = wish
   match role {
@@ -410,21 +617,30 @@ fn call_both(edit mock: Subject, edit model: Model, call: Letter, real: Real) {
   }
 }
 
-// The mock begins with `steps` wishes that are mostly in sequence, and up to six of any kind.
-fn play(seed: u64, steps: Size = 0) -> Model {
+// The mock begins with `steps` wishes that are mostly in sequence, and up to six of any kind. With
+// `has_loops`, about half of all those are loops.
+fn play(seed: u64, steps: Size = 0, has_loops: Bool = false) -> Model {
   var rng = random.new(seed), mock = Subject.new(), model = Model {}
 
   // A run with an unexpected call can never pass, so half of the runs avoid them.
   is_careful = rng.below(2) == 0
-  for existing in 0..steps {
-    add_to_both(edit mock, edit model, draw_step(edit rng, existing))
+  for _ in 0..steps {
+    if has_loops and rng.below(2) == 0 {
+      add_loop_to_both(edit mock, edit model, draw_loop(edit rng, model.wishes))
+    } else {
+      add_to_both(edit mock, edit model, draw_step(edit rng, model.wishes.size))
+    }
   }
 
   first_wishes = rng.below(7)
   for step in 0..first_wishes + 14 {
     call = Letter.all[rng.below(3)]
     if step < first_wishes or rng.below(12) == 0 {
-      add_to_both(edit mock, edit model, draw_wish(edit rng, model.wishes))
+      if has_loops and rng.below(2) == 0 {
+        add_loop_to_both(edit mock, edit model, draw_loop(edit rng, model.wishes))
+      } else {
+        add_to_both(edit mock, edit model, draw_wish(edit rng, model.wishes))
+      }
     } else if not is_careful or model.taker(call) is not none {
       has_real = is_careful or rng.below(2) == 0
       real: Real = if not has_real {
@@ -440,11 +656,15 @@ fn play(seed: u64, steps: Size = 0) -> Model {
 
     takers = mock.log.map(entry => entry.expectation().map(id => Int(id.index)))
     expect takers == model.takers
+    expect mock.log.map(entry => entry.round.map(round => Int(round))) == model.rounds
     expect (mock.verify() succeeds) == model.should_pass()
     expect mock.report() == model.report()
     expect mock.problems() == model.problems()
     expect mock.calls() == model.made
-    for index, id in model.ids { expect mock.calls_to(id) == model.calls_to(index) }
+    for index, id in model.ids {
+      expect mock.calls_to(id) == model.calls_to(index)
+      if model.groups[index] is not none { expect mock.rounds_begun(id) == model.begun(index) }
+    }
   }
 
   model
@@ -477,4 +697,24 @@ test "the model's runs include plenty that pass, and plenty that don't" {
   }
 
   expect 50 <= passed <= 450
+}
+
+test "a mock with loops agrees with the model" (seed: u64) {
+  set_time_limit(120s)
+  _ = play(seed, has_loops: true)
+}
+
+test "a crowded mock with loops agrees with the model" (seed: u64) {
+  set_time_limit(120s)
+  _ = play(seed, crowd / 2, has_loops: true)
+}
+
+test "the runs with loops include plenty that pass after going round, and each kind of failure" {
+  set_time_limit(120s)
+  models = List.filled_by(300, seed => play(u64(seed), has_loops: true))
+  expect models.count(model => model.should_pass() and model.rounds.has(2)) >= 10
+  reports = models.map(model => model.report())
+  for words in ["in a round", "its loop allows", "the loop from", "in round 2, and got"] {
+    expect reports.count(report => report.contains(words)) >= 5
+  }
 }
