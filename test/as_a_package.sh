@@ -10,7 +10,7 @@ stet new . package empty --name user
 stet add "$package" me/doubles
 
 cat > user.tests <<'END'
-import me/doubles { Mock }
+import me/doubles { Mock, Step }
 
 test "ids, problems and reasons can be printed, and used as keys" {
   var mock = Mock<Text, Int, Text>.new()
@@ -39,6 +39,15 @@ test "ids, problems and reasons can be printed, and used as keys" {
     `Refusal { expectation: #3, obstacle: no_real_function }`,
     `Refusal { expectation: #4, obstacle: forbidden }`,
   ]
+}
+
+test "a loop can be set up, and its rounds, problems and reasons can be printed" {
+  var mock = Mock<Text, Int, Text>.new()
+  ids = mock.expect_loop([Step("open", [1]), Step("close", [1])], rounds: :exactly(1))
+  expect "{mock.problems()}" == "[too_few_rounds(#1)]"
+  for call in ["open", "open"] { _ = mock.call(call, doubles.equal) catch _ { 0 } }
+  expect mock.log[0].round == 1 and mock.rounds_begun(ids[1]) == 1
+  expect mock.log[1].outcome is :unexpected([refusal]) and "{refusal.obstacle}" == "no_more_rounds"
 }
 END
 stet test user.tests

@@ -1,5 +1,5 @@
 // Runs far more calls, and a far longer sequence, than the other tests do.
-import doubles { Mock }
+import doubles { Mock, Step }
 
 type Subject = Mock<Int, Int, Int>
 data WrongAnswer { run: Text }
@@ -58,6 +58,41 @@ fn skipped_step() {
   }
 }
 
+// Makes 250,000 rounds in batches, and times each batch.
+fn many_rounds() {
+  var mock = Mock<Text, Int, Text>.new(), times = List<Duration>()
+  mock.expect_next("connect", [0])
+  ids = mock.expect_next_loop([
+    Step("begin", [0]),
+    Step("write", [0], times: :at_least(1)),
+    Step("commit", [0]),
+  ])
+  mock.expect_next("close", [0])
+
+  _ = mock.call("connect", doubles.equal)
+  for _ in 0..250 {
+    start = Clock.monotonic()
+    for _ in 0..1_000 {
+      for call in ["begin", "write", "write", "commit"] { _ = mock.call(call, doubles.equal) }
+    }
+
+    times.push(Clock.monotonic() - start)
+  }
+
+  _ = mock.call("close", doubles.equal)
+  mock.verify()
+  if mock.rounds_begun(ids[0]) != 250_000 or mock.calls_to(ids[1]).size != 500_000 {
+    fail WrongAnswer { run: "many rounds" }
+  }
+
+  // A busy machine can slow any batch, so this compares the fastest at each end. If a call's cost
+  // grew with the log, the late one would take over a hundred times as long.
+  early = times.first_items(25).sorted()[0]
+  late = times.last_items(25).sorted()[0]
+  Console.print("1,000 early rounds: {early}, 1,000 late rounds: {late}")
+  if late > early * 5 { fail WrongAnswer { run: "a late round" } }
+}
+
 fn main() {
   start = Clock.monotonic()
   many_calls(1_000_000)
@@ -65,4 +100,5 @@ fn main() {
   long_sequence(10_000)
   Console.print("many calls: {middle - start}, a long sequence: {Clock.monotonic() - middle}")
   skipped_step()
+  many_rounds()
 }
