@@ -36,7 +36,7 @@ pub fn Mock.expect_loop(
   earlier = @positions_of(after)
 
   first = @tallies.size
-  in_loop = Loop { first, last: first + steps.size - 1, rounds: wanted }
+  in_loop = Frozen.of(Loop { first, last: first + steps.size - 1, rounds: wanted })
   tallies = List.filled_by(steps.size, at => Tally {
     printed: Frozen.of(as_written([steps[at].expectation.pattern])),
     kind: :expected,

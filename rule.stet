@@ -27,14 +27,15 @@ pub data Loop { first: Size, last: Size, rounds: Count }
 
 // What the rule knows about an expectation. `printed` is its pattern, which only goes into ids.
 // Each step of a loop has the number of the loop's latest round, which is 0 until one begins. For
-// any other expectation it stays 0, and `calls_in_round` is all of its calls.
+// any other expectation it stays 0, and `calls_in_round` is all of its calls. Every call
+// passes over all the tallies, so the loop is shared to keep them small.
 pub data Tally {
   printed: Frozen<Text>,
   kind: Kind,
   count: Count,
   after: List<Size>,
   calls: Size = 0,
-  in_loop: Loop? = none,
+  in_loop: Frozen<Loop>? = none,
   round: Size = 0,
   calls_in_round: Size = 0,
 }
@@ -48,9 +49,8 @@ pub fn Tally.lacks_calls(self) -> Bool {
 // for the number of rounds, so the loop is met when each of its steps is.
 pub fn is_met(tallies: [Tally], index: Size) -> Bool {
   tally = tallies[index]
-  lacks_rounds =
-    tally.in_loop is some(group) and index == group.last and tally.round < group.rounds.least
-  not tally.lacks_calls() and not lacks_rounds
+  group = tally.in_loop else return not tally.lacks_calls()
+  not tally.lacks_calls() and (index != group.last or tally.round >= group.rounds.least)
 }
 
 // The first step that's short of calls in a loop's latest round, if that's unfinished.
