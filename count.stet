@@ -75,3 +75,7 @@ pub spec fn Count.stands_for(self, times: Times, script_steps: Int) -> Bool {
     is_within == times.allows(calls, script_steps)
   }
 }
+
+pub spec fn Count.holds(self, number: Int) -> Bool {
+  number >= @least and if @most is some(most) { number <= most }
+}

@@ -8,6 +8,7 @@ part explain, loops
 import ./count { Count, calls_text, count_for, rounds_text }
 import ./order { comes_before, is_ready, points_backward }
 import ./quoting { as_written }
+import ./looping { first_of, last_of }
 import ./rule { Assignment, Kind, Loop, Tally, id_at, is_met, is_own }
 import ./script { Script }
 import ./spy
@@ -104,6 +105,18 @@ pub type Mock<Call: Owned + Copy + Shown, Reply: Owned + Copy, Pattern: Owned + 
 
   // The counts are those of the log, so a call counts once if it's assigned, and otherwise never.
   claim every index, tally in @tallies { tally.calls == calls_taken(@log, index) }
+  claim every index, tally in @tallies {
+    if tally.in_loop is not none { tally.calls_in_round == calls_in(@log, index, tally.round) }
+  }
+
+  // Just the calls that a step took have a round, and it's one that has begun.
+  claim every entry in @log { entry.has_right_round(@tallies) }
+
+  // No round begins while one is unfinished, so each but the latest has all its calls.
+  claim looping.are_loops_whole(@tallies)
+  claim every index, tally in @tallies {
+    every round in 1..tally.round { tally.count.holds(calls_in(@log, index, round)) }
+  }
 
   // Every id in the log is this mock's own, and an id that's its own stays so.
   claim every entry in @log { entry.names_only(@tallies) }
@@ -114,12 +127,8 @@ pub type Mock<Call: Owned + Copy + Shown, Reply: Owned + Copy, Pattern: Owned + 
   }
 
   // No expectation gets too many calls, begins too early, or takes a call too late.
-  claim every tally in @tallies {
-    if tally.count.most is some(most) { tally.calls <= most }
-  }
-  claim every index, tally in @tallies {
-    if tally.calls > 0 { is_ready(@tallies, index) }
-  }
+  claim looping.are_within_counts(@tallies)
+  claim looping.none_began_early(@tallies)
   claim is_in_order(@log, @tallies)
 
   // An expectation that can take a call has an answer for it.
@@ -190,7 +199,7 @@ pub fn Mock.expect_calls(
   claim if succeeds {
     @has_added(old self, result, :expected, old pattern)
       and @has_script(result, old replies, times, ending)
-      and @tallies[result.index].after == after.map(id => id.index)
+      and @comes_just_after(result, after)
   }
 
   claim never panics
@@ -198,7 +207,7 @@ pub fn Mock.expect_calls(
   @add(:expected, pattern, Script { replies, ending }, times, after)
 }
 
-// Like expect_calls, but comes after whichever expectation either of them added last, if any.
+// Like expect_calls, but comes after the expectation or the loop that was added last, if any.
 pub fn Mock.expect_next(
   edit self,
   take pattern: Pattern,
@@ -262,6 +271,7 @@ fn Mock.add(
   @expectations.push(Expectation { pattern, script: answers })
   @tallies.push(Tally { printed, kind, count: wanted, after: earlier })
   proof order.order_is_kept(old @tallies, @tallies)
+  proof looping.adding_is_sound(old @tallies, @tallies)
   id_at(@tallies, @tallies.size - 1)
 }
 
@@ -288,6 +298,7 @@ pub fn Mock.call(edit self, take call: Call, matches: fn(Pattern, Call) -> Bool)
   spec matched = (old @expectations).map(expectation => matches(expectation.pattern, old call))
 
   claim @has_logged(old self, old call) and (old self).is_due(@last_outcome(), matched, false)
+  claim (old self).is_due_round(@log[old @log.size])
   claim (old self).is_explained(@last_outcome(), matched)
   claim fails == (@last_outcome() is :unexpected(_))
   claim if succeeds {
@@ -311,6 +322,7 @@ pub fn Mock.call_through<Call: Owned + Copy + Shown, Reply: Owned + Copy, Patter
   spec matched = (old @expectations).map(expectation => matches(expectation.pattern, old call))
 
   claim @has_logged(old self, old call) and (old self).is_due(@last_outcome(), matched, true)
+  claim (old self).is_due_round(@log[old @log.size])
   claim (old self).is_explained(@last_outcome(), matched)
   claim match @last_outcome() {
     :scripted(_, given) | :passed_on(_, :returned(given)) => succeeds and identical(result, given)
@@ -342,6 +354,7 @@ fn Mock.admit(
     identical(self, old self)
       and is_own(@tallies, result.id)
       and rule.is_open(@tallies, result.id.index)
+      and rule.is_its_round(@tallies, result.id.index, result.round)
   }
 
   matched = @expectations.map(expectation => matches(expectation.pattern, call))
@@ -362,6 +375,7 @@ fn Mock.passes_on(self, id: Id) -> Bool {
 fn Mock.answer_from_script(edit self, to: Assignment, take call: Call) -> Reply {
   proved require is_own(@tallies, to.id)
     and rule.is_open(@tallies, to.id.index)
+    and rule.is_its_round(@tallies, to.id.index, to.round)
     and not @passes_on(to.id)
 
   Assignment { id, round } = to
@@ -372,10 +386,21 @@ fn Mock.answer_from_script(edit self, to: Assignment, take call: Call) -> Reply 
 
 // The only place where the log or a count changes.
 fn Mock.record(edit self, take entry: Entry<Call, Reply>) {
-  proved require if entry.expectation() is some(id) { rule.is_open(@tallies, id.index) }
-  proved require entry.names_only(@tallies)
+  proved require if entry.expectation() is some(id) {
+    rule.is_open(@tallies, id.index) and rule.is_its_round(@tallies, id.index, entry.round)
+  } else {
+    entry.round is none
+  }
 
-  if entry.expectation() is some(id) { rule.count_call(edit @tallies, id.index, entry.round) }
+  proved require entry.names_only(@tallies)
+  claim identical(@log, old @log + [old entry]) and @has_logged(old self, old entry.call)
+
+  if entry.expectation() is some(id) {
+    proof stays_in_order(@log, @tallies, entry)
+    rule.count_call(edit @tallies, id.index, entry.round)
+    proof looping.counting_is_sound(old @tallies, @tallies, id.index, entry.round)
+  }
+
   proof order.order_is_kept(old @tallies, @tallies)
   @log.push(entry)
 }
@@ -431,8 +456,16 @@ pub fn Mock.problems(self) -> List<Problem> {
     // Every problem has been listed once, apart from those of the expectations that are still
     // ahead.
     invariant every problem: Problem {
-      is_ahead = problem is :too_few_calls(id) and id.index >= index
+      is_ahead = problem is :too_few_calls(id) | :too_few_rounds(id)
+        and first_of(@tallies, id.index) >= index
       problems.count_of(problem) == if not is_ahead and @has_problem(problem) { 1 } else { 0 }
+    }
+
+    invariant if problems.is_empty() {
+      (every entry in @log { entry.outcome is not :unexpected(_) })
+        and every done in 0..@tallies.size {
+          if first_of(@tallies, done) < index { not looping.is_short(@tallies, done) }
+        }
     }
 
     if tally.in_loop is some(group) {
@@ -444,10 +477,13 @@ pub fn Mock.problems(self) -> List<Problem> {
     }
   }
 
+  proof @is_satisfied_unless_short()
   problems
 }
 
 fn shortfall_of(tallies: [Tally], group: Loop) -> Problem? {
+  proved require group.first <= group.last < tallies.size
+
   if rule.short_step(tallies, group) is some(step) { return :too_few_calls(id_at(tallies, step)) }
   if tallies[group.first].round < group.rounds.least {
     return :too_few_rounds(id_at(tallies, group.first))
@@ -489,17 +525,29 @@ pub spec fn Mock.is_satisfied(self) -> Bool {
   (every entry in @log { entry.outcome is not :unexpected(_) })
     and is_in_order(@log, @tallies)
     and every index, tally in @tallies {
-      calls_taken(@log, index) >= tally.count.least
-        and if tally.count.most is some(most) { calls_taken(@log, index) <= most }
+      if tally.in_loop is some(group) {
+        group.rounds.holds(tally.round)
+          and every round in 1..=tally.round { tally.count.holds(calls_in(@log, index, round)) }
+      } else {
+        tally.count.holds(calls_taken(@log, index))
+      }
     }
 }
 
 spec fn Mock.has_problem(self, problem: Problem) -> Bool {
   match problem {
     :unexpected_call(index) => index < @log.size and @log[index].outcome is :unexpected(_)
-    :too_few_calls(id) =>
-      is_own(@tallies, id) and calls_taken(@log, id.index) < @tallies[id.index].count.least
+    :too_few_calls(id) => is_own(@tallies, id)
+      and if @tallies[id.index].in_loop is none {
+        calls_taken(@log, id.index) < @tallies[id.index].count.least
+      } else {
+        looping.is_first_short(@tallies, id.index)
+      }
     :too_few_rounds(id) => is_own(@tallies, id)
+      and @tallies[id.index].in_loop is some(group)
+      and id.index == group.first
+      and @tallies[id.index].round < group.rounds.least
+      and looping.is_finished(@tallies, id.index)
   }
 }
 
@@ -530,6 +578,7 @@ spec fn Mock.has_added(
     and identical(@expectations[id.index].pattern, pattern)
     and @tallies[id.index].kind == kind
     and @tallies[id.index].calls == 0
+    and @tallies[id.index].in_loop is none
 }
 
 // Whether an expectation has the replies, the count and the ending that the test asked for.
@@ -543,6 +592,13 @@ spec fn Mock.has_script(self, id: Id, replies: [Reply], times: Times, ending: En
     )
 }
 
+// Whether an expectation comes after just these others, and after the whole loop for any step.
+spec fn Mock.comes_just_after(self, id: Id, after: [Id]) -> Bool {
+  earlier = @tallies[id.index].after
+  earlier.size == after.size
+    and every at, named in after { earlier[at] == last_of(@tallies, named.index) }
+}
+
 // Whether a script has nothing to answer with, though its count allows a call.
 spec fn lacks_replies(replies: Int, times: Times, ending: Ending) -> Bool {
   replies == 0
@@ -550,8 +606,7 @@ spec fn lacks_replies(replies: Int, times: Times, ending: Ending) -> Bool {
     and times is not :whole_script | :exactly(0) | :at_most(0) | :between(_, 0)
 }
 
-// Whether this is the last that expect_calls or expect_next added, whatever its count and its
-// calls.
+// Whether this is the last expectation or step that was added, whatever its count and its calls.
 spec fn Mock.is_latest_expectation(self, index: Int) -> Bool {
   @tallies[index].kind is :expected
     and every later in index + 1..@tallies.size { @tallies[later].kind is not :expected }
@@ -563,16 +618,11 @@ spec fn Mock.has_logged(self, before: Mock<Call, Reply, Pattern>, call: Call) ->
     and identical(@log[before.log.size].call, call)
     and identical(@expectations, before.expectations)
     and @tallies.size == before.tallies.size
+    and (if @log[before.log.size].outcome is :unexpected(_) { @tallies == before.tallies })
     and every index, tally in before.tallies {
       is_taken = @log[before.log.size].expectation() is some(id) and id.index == index
-      Tally { printed, kind, count, after, calls, in_loop, round: _, calls_in_round: _ } =
-        @tallies[index]
-      printed == tally.printed
-        and kind == tally.kind
-        and count == tally.count
-        and after == tally.after
-        and in_loop == tally.in_loop
-        and calls == tally.calls + if is_taken { 1 } else { 0 }
+      @tallies[index].has_setup_of(tally)
+        and @tallies[index].calls == tally.calls + if is_taken { 1 } else { 0 }
     }
 }
 
@@ -598,6 +648,11 @@ spec fn Mock.is_due(
   }
 }
 
+// Whether a call that's taken next goes in the round that the rule calls for.
+spec fn Mock.is_due_round(self, entry: Entry<Call, Reply>) -> Bool {
+  if entry.expectation() is some(id) { rule.is_its_round(@tallies, id.index, entry.round) }
+}
+
 // Whether an unexpected call's refusals say all that stood in its way. If the rule did pick an
 // expectation, that's just the lack of a real function.
 spec fn Mock.is_explained(self, outcome: Outcome<Reply>, matched: [Bool]) -> Bool {
@@ -621,6 +676,9 @@ spec fn Entry.names_only(self, tallies: [Tally]) -> Bool {
     :scripted(id, _) | :passed_on(id, _) => is_own(tallies, id)
     :unexpected(refusals) => every refusal in refusals {
       is_own(tallies, refusal.expectation)
+        and (if refusal.obstacle is :full {
+          tallies[refusal.expectation.index].count.most is not none
+        })
         and if refusal.obstacle is :too_early(other) | :too_late(other) { is_own(tallies, other) }
     }
   }
@@ -630,15 +688,103 @@ spec fn calls_taken<Call: Owned, Reply: Owned>(log: [Entry<Call, Reply>], index:
   log.count(entry => entry.expectation() is some(id) and id.index == index)
 }
 
+spec fn calls_in<Call: Owned, Reply: Owned>(
+  log: [Entry<Call, Reply>],
+  index: Int,
+  round: Int,
+) -> Int {
+  log.count(
+    entry => entry.expectation() is some(id)
+      and id.index == index
+      and entry.round is some(its)
+      and its == round
+  )
+}
+
+spec fn Entry.has_right_round(self, tallies: [Tally]) -> Bool {
+  id = @expectation() else return @round is none
+  id.index < tallies.size
+    and if @round is some(round) {
+      tallies[id.index].in_loop is not none and 1 <= round <= tallies[id.index].round
+    } else {
+      tallies[id.index].in_loop is none
+    }
+}
+
 spec fn is_in_order<Call: Owned, Reply: Owned>(
   log: [Entry<Call, Reply>],
   tallies: [Tally],
 ) -> Bool {
   every later in 0..log.size {
-    every sooner in 0..later {
-      if log[sooner].expectation() is some(first) and log[later].expectation() is some(second) {
-        not comes_before(tallies, second.index, first.index)
-      }
+    every sooner in 0..later { log[later].may_follow(log[sooner], tallies) }
+  }
+}
+
+// Within a loop, calls go by round and then by step. Otherwise they go by the order between them.
+spec fn Entry.may_follow(self, sooner: Entry<Call, Reply>, tallies: [Tally]) -> Bool {
+  first = sooner.expectation() else return true
+  second = @expectation() else return true
+  if first_of(tallies, first.index) != first_of(tallies, second.index) {
+    return not comes_before(tallies, second.index, first.index)
+  }
+
+  (sooner.round else 0) < (@round else 0)
+    or (sooner.round == @round and first.index <= second.index)
+}
+
+// A call that the rule allows may follow each one that's in the log.
+proof fn stays_in_order<Call: Owned, Reply: Owned>(
+  log: [Entry<Call, Reply>],
+  tallies: [Tally],
+  next: Entry<Call, Reply>,
+) {
+  require looping.is_sound(tallies)
+  require every entry in log { entry.has_right_round(tallies) }
+  require every index, tally in tallies { tally.calls == calls_taken(log, index) }
+  require every index, tally in tallies {
+    if tally.in_loop is not none { tally.calls_in_round == calls_in(log, index, tally.round) }
+  }
+
+  require next.expectation() is some(id)
+    and rule.is_open(tallies, id.index)
+    and rule.is_its_round(tallies, id.index, next.round)
+  claim every entry in log { next.may_follow(entry, tallies) }
+
+  id = next.expectation() else return
+  if rule.is_open_in_round(tallies, id.index) { looping.step_is_not_passed(tallies, id.index) }
+  prove every later, tally in tallies {
+    if comes_before(tallies, id.index, later)
+        and first_of(tallies, later) != first_of(tallies, id.index) {
+      tally.calls == 0
+    }
+  } by {
+    looping.open_is_not_passed(tallies, id.index, later)
+  }
+
+  prove every entry in log {
+    if entry.expectation() is some(taker) {
+      tallies[taker.index].calls > 0
+        and if entry.round == tallies[taker.index].round { tallies[taker.index].calls_in_round > 0 }
+    }
+  }
+}
+
+// The earlier rounds, the upper limits and the order are always right, which leaves little to
+// check.
+proof fn Mock.is_satisfied_unless_short(self) {
+  claim @is_satisfied()
+    == ((every entry in @log { entry.outcome is not :unexpected(_) })
+      and every index in 0..@tallies.size { not looping.is_short(@tallies, index) })
+
+  prove every index, tally in @tallies {
+    if tally.in_loop is some(group) and not looping.is_short(@tallies, last_of(@tallies, index)) {
+      group.rounds.holds(tally.round)
+    }
+  }
+
+  prove every index, tally in @tallies {
+    if tally.round > 0 {
+      looping.is_short_of_calls(tally) == not tally.count.holds(calls_in(@log, index, tally.round))
     }
   }
 }

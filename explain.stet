@@ -44,8 +44,18 @@ fn Mock.problems_to_list(self, problems: [Problem]) -> List<Problem> {
   claim every problem in problems {
     result.has(problem)
       or (@is_waiting(problem)
-        and problem is :too_few_calls(id)
-        and calls_taken(@log, id.index) == 0)
+        and problem is :too_few_calls(id) | :too_few_rounds(id)
+        and every step in first_of(@tallies, id.index)..=last_of(@tallies, id.index) {
+          calls_taken(@log, step) == 0
+        })
+  }
+
+  prove every index, tally in @tallies {
+    if tally.in_loop is not none and looping.is_first_short(@tallies, index) {
+      is_ready(@tallies, index)
+    }
+  } by {
+    looping.short_step_is_ready(@tallies, index)
   }
 
   awaited = order.awaited(@tallies)
@@ -57,7 +67,7 @@ fn Mock.problems_to_list(self, problems: [Problem]) -> List<Problem> {
 }
 
 spec fn Mock.is_waiting(self, problem: Problem) -> Bool {
-  problem is :too_few_calls(id) and not is_ready(@tallies, id.index)
+  problem is :too_few_calls(id) | :too_few_rounds(id) and not is_ready(@tallies, id.index)
 }
 
 fn Mock.explain(self, problem: Problem) -> Text {

@@ -1,9 +1,12 @@
 // Ordering between expectations. Each names those that it comes directly after, and they were all
 // added before it, so there are no cycles, and one pass over the list follows every chain. The
 // passes run for every call, so they give positions and not ids.
+//
+// A loop's steps are a chain like any other, and are judged on their calls in the latest round.
 
 part proofs/order
 
+import ./looping { is_short }
 import ./rule { Tally, is_met }
 
 // For each expectation, one that has to come before it and is still short of calls, if there's any.
@@ -52,7 +55,7 @@ pub fn overtakers(tallies: [Tally]) -> List<Size?> {
 
   prove every first in 0..tallies.size {
     every second in 0..tallies.size {
-      if comes_before(tallies, first, second) and tallies[second].calls > 0 {
+      if comes_before(tallies, first, second) and tallies[second].calls_in_round > 0 {
         found[first] is not none
       }
     }
@@ -81,24 +84,26 @@ pub spec fn comes_before(tallies: [Tally], first: Int, second: Int) -> Bool {
 
 // Whether everything that has to come before this expectation has had its calls.
 pub spec fn is_ready(tallies: [Tally], index: Int) -> Bool {
-  every earlier, tally in tallies {
-    if comes_before(tallies, earlier, index) { tally.calls >= tally.count.least }
+  every earlier in 0..tallies.size {
+    if comes_before(tallies, earlier, index) { not is_short(tallies, earlier) }
   }
 }
 
 // Whether something that has to come after this expectation has taken a call.
 pub spec fn is_overtaken(tallies: [Tally], index: Int) -> Bool {
-  any later, tally in tallies { comes_before(tallies, index, later) and tally.calls > 0 }
+  any later, tally in tallies {
+    comes_before(tallies, index, later) and tally.calls_in_round > 0
+  }
 }
 
 pub spec fn is_awaited(tallies: [Tally], index: Int, found: Size?) -> Bool {
   earlier = found else return is_ready(tallies, index)
   comes_before(tallies, earlier, index)
-    and tallies[earlier].calls < tallies[earlier].count.least
+    and is_short(tallies, earlier)
     and is_ready(tallies, earlier)
 }
 
 pub spec fn is_overtaker(tallies: [Tally], index: Int, found: Size?) -> Bool {
   later = found else return not is_overtaken(tallies, index)
-  comes_before(tallies, index, later) and tallies[later].calls > 0
+  comes_before(tallies, index, later) and tallies[later].calls_in_round > 0
 }

@@ -3,6 +3,9 @@
 
 import ./count { Count }
 import ./order { comes_before, is_overtaken, is_ready, points_backward }
+import ./looping {
+  are_loops_whole, first_of, is_first_short, is_first_step, is_short, is_short_of_calls, last_of,
+}
 
 // Names an expectation by its position in its mock, and by how its pattern prints, since a mock has
 // no identity of its own. The text is shared, as the log has an id for every call and every reason.
@@ -48,6 +51,8 @@ pub fn Tally.lacks_calls(self) -> Bool {
 // Whether what comes after this expectation needn't wait for it. A loop's last step also answers
 // for the number of rounds, so the loop is met when each of its steps is.
 pub fn is_met(tallies: [Tally], index: Size) -> Bool {
+  claim result == not is_short(tallies, index)
+
   tally = tallies[index]
   group = tally.in_loop else return not tally.lacks_calls()
   not tally.lacks_calls() and (index != group.last or tally.round >= group.rounds.least)
@@ -55,6 +60,15 @@ pub fn is_met(tallies: [Tally], index: Size) -> Bool {
 
 // The first step that's short of calls in a loop's latest round, if that's unfinished.
 pub fn short_step(tallies: [Tally], group: Loop) -> Size? {
+  proved require group.first <= group.last < tallies.size
+  claim if result is some(step) {
+    group.first <= step <= group.last and is_short_of_calls(tallies[step])
+  }
+
+  claim every step in group.first..(result else (group.last + 1)) {
+    not is_short_of_calls(tallies[step])
+  }
+
   for step in group.first..group.last + 1 {
     if tallies[step].lacks_calls() { return step }
   }
@@ -76,10 +90,22 @@ fn Tally.is_full(self) -> Bool { @count.most is some(most) and @calls_in_round >
 
 // Counts a call that `decide` has assigned, and begins its round if that's a new one.
 pub fn count_call(edit tallies: [Tally], index: Size, round: Size?) {
+  proved require are_loops_whole(tallies) and index < tallies.size
+  claim looping.has_counted(old tallies, tallies, index, round else 0)
+
   if tallies[index].in_loop is some(group)
       and round is some(number)
       and number > tallies[index].round {
     for step in group.first..group.last + 1 {
+      invariant tallies.size == old tallies.size and every other, was in old tallies {
+        tallies[other]
+          == if group.first <= other < step {
+            Tally { ..was, round: number, calls_in_round: 0 }
+          } else {
+            was
+          }
+      }
+
       tallies[step].round = number
       tallies[step].calls_in_round = 0
     }
@@ -142,9 +168,13 @@ pub type Decision = assign(Assignment) | refuse(List<Refusal>)
 
 // Decides which expectation takes a call, given whether each one's pattern matches it.
 pub fn decide(tallies: [Tally], matched: [Bool]) -> Decision {
-  proved require matched.size == tallies.size and points_backward(tallies)
+  proved require matched.size == tallies.size
+    and points_backward(tallies)
+    and are_loops_whole(tallies)
   claim match result {
-    :assign(to) => is_own(tallies, to.id) and is_taker(tallies, matched, to.id.index)
+    :assign(to) => is_own(tallies, to.id)
+      and is_taker(tallies, matched, to.id.index)
+      and is_its_round(tallies, to.id.index, to.round)
     :refuse(_) => every index in 0..tallies.size { not may_take(tallies, matched, index) }
   }
 
@@ -218,6 +248,8 @@ fn obstacle_to(tallies: [Tally], index: Size, awaited: Size?, overtaker: Size?) 
 
 // What keeps a loop from beginning another round.
 fn obstacle_to_round(tallies: [Tally], group: Loop, awaited: Size?, overtaker: Size?) -> Obstacle? {
+  proved require group.first <= group.last < tallies.size
+
   if group.rounds.most is some(most) and tallies[group.first].round >= most {
     return :no_more_rounds
   }
@@ -238,11 +270,40 @@ spec fn is_stricter(one: Kind, other: Kind) -> Bool {
 }
 
 pub spec fn is_open(tallies: [Tally], index: Int) -> Bool {
+  is_open_in_round(tallies, index) or may_begin_round(tallies, index)
+}
+
+// For a step this is about the latest round, and for any other expectation it's the whole rule.
+pub spec fn is_open_in_round(tallies: [Tally], index: Int) -> Bool {
   0 <= index < tallies.size
     and tallies[index].kind is not :forbidden
-    and (if tallies[index].count.most is some(most) { tallies[index].calls < most })
+    and (tallies[index].in_loop is none or tallies[index].round > 0)
+    and (if tallies[index].count.most is some(most) { tallies[index].calls_in_round < most })
     and is_ready(tallies, index)
     and not is_overtaken(tallies, index)
+}
+
+pub spec fn may_begin_round(tallies: [Tally], index: Int) -> Bool {
+  is_first_step(tallies, index)
+    and not has_begun_all(tallies[index])
+    and looping.is_finished(tallies, index)
+    and is_ready(tallies, index)
+    and not is_overtaken(tallies, last_of(tallies, index))
+}
+
+spec fn has_begun_all(tally: Tally) -> Bool {
+  tally.in_loop is some(group) and group.rounds.most is some(most) and tally.round >= most
+}
+
+// Whether a call to this open expectation belongs in that round.
+pub spec fn is_its_round(tallies: [Tally], index: Int, round: Size?) -> Bool {
+  0 <= index < tallies.size
+    and if tallies[index].in_loop is none {
+      round is none
+    } else {
+      round is some(number)
+        and number == tallies[index].round + if is_open_in_round(tallies, index) { 0 } else { 1 }
+    }
 }
 
 // Whether an expectation matches, and nothing stricter does.
@@ -278,10 +339,46 @@ spec fn is_true(refusal: Refusal, tallies: [Tally]) -> Bool {
   index = refusal.expectation.index
   is_own(tallies, refusal.expectation) and match refusal.obstacle {
     :forbidden => tallies[index].kind is :forbidden
-    :full => tallies[index].count.most is some(most) and tallies[index].calls >= most
-    :too_early(earlier) =>
-      is_own(tallies, earlier) and order.is_awaited(tallies, index, earlier.index)
-    :too_late(later) => is_own(tallies, later) and order.is_overtaker(tallies, index, later.index)
-    :no_real_function | :no_more_rounds => false
+    :full => not is_first_step(tallies, index)
+      and tallies[index].count.most is some(most)
+      and tallies[index].calls_in_round >= most
+    :no_more_rounds => is_first_step(tallies, index) and has_begun_all(tallies[index])
+    :too_early(earlier) => is_own(tallies, earlier) and waits_for(tallies, index, earlier.index)
+    :too_late(later) => {
+      closed = if is_first_step(tallies, index) { last_of(tallies, index) } else { index }
+      is_own(tallies, later) and order.is_overtaker(tallies, closed, later.index)
+    }
+    :no_real_function => false
   }
+}
+
+// Whether one expectation has to wait for a call to another, which is due. That may be short of
+// calls, or begin a loop that's short of rounds. Within a loop, the first step waits for an
+// unfinished round, and the others wait for the first round to begin.
+spec fn waits_for(tallies: [Tally], index: Int, due: Size) -> Bool {
+  last = last_of(tallies, due)
+  0 <= index < tallies.size
+    and due < tallies.size
+    and 0 <= last < tallies.size
+    and ((order.is_awaited(tallies, index, due) and is_short_of_calls(tallies[due]))
+      or (is_first_step(tallies, due)
+        and order.is_awaited(tallies, index, last)
+        and not is_short_of_calls(tallies[last]))
+      or (is_first_step(tallies, index)
+        and first_of(tallies, due) == index
+        and is_first_short(tallies, due))
+      or (first_of(tallies, index) == due
+        and due < index
+        and tallies[index].round == 0
+        and is_ready(tallies, index)))
+}
+
+// Whether two tallies differ in nothing but what they've counted.
+pub spec fn Tally.has_setup_of(self, other: Tally) -> Bool {
+  Tally { printed, kind, count, after, in_loop, calls: _, round: _, calls_in_round: _ } = self
+  printed == other.printed
+    and kind == other.kind
+    and count == other.count
+    and after == other.after
+    and in_loop == other.in_loop
 }

@@ -5,7 +5,7 @@ part of order
 spec fn are_overtakers(tallies: [Tally], found: [Size?]) -> Bool {
   every index, overtaker in found {
     if overtaker is some(later) {
-      comes_before(tallies, index, later) and tallies[later].calls > 0
+      comes_before(tallies, index, later) and tallies[later].calls_in_round > 0
     }
   }
 }
@@ -13,7 +13,7 @@ spec fn are_overtakers(tallies: [Tally], found: [Size?]) -> Bool {
 // From `start` on, each expectation that has begun or is overtaken has marked those just before it.
 spec fn is_marked_from(tallies: [Tally], found: [Size?], start: Int) -> Bool {
   found.size == tallies.size and every index, tally in tallies {
-    if index >= start and (tally.calls > 0 or found[index] is not none) {
+    if index >= start and (tally.calls_in_round > 0 or found[index] is not none) {
       every earlier in tally.after { earlier < index and found[earlier] is not none }
     }
   }
@@ -41,7 +41,7 @@ proof fn marks_follow_chains(tallies: [Tally], found: [Size?], first: Int, secon
   require is_marked_from(tallies, found, 0)
   decreases second
   claim if comes_before(tallies, first, second)
-      and (tallies[second].calls > 0 or found[second] is not none) {
+      and (tallies[second].calls_in_round > 0 or found[second] is not none) {
     found[first] is not none
   }
 
