@@ -13,6 +13,8 @@ pub type Times =
 pub type Rounds = exactly(Size) | at_least(Size) | at_most(Size) | between(Size, Size) | any_number
 
 pub fn Rounds.as_times(self) -> Times {
+  claim every number: Int { result.allows(number, 0) == @allows(number) }
+
   match self {
     :exactly(rounds) => :exactly(rounds)
     :at_least(least) => :at_least(least)
@@ -65,6 +67,18 @@ pub spec fn Times.allows(self, calls: Int, script_steps: Int) -> Bool {
     :any_number => true
   }
 }
+
+pub spec fn Rounds.allows(self, rounds: Int) -> Bool {
+  match self {
+    :exactly(wanted) => rounds == wanted
+    :at_least(least) => rounds >= least
+    :at_most(most) => rounds <= most
+    :between(least, most) => least <= rounds <= most
+    :any_number => true
+  }
+}
+
+pub spec fn Rounds.is_impossible(self) -> Bool { self is :between(least, most) and least > most }
 
 pub spec fn Times.is_impossible(self) -> Bool { self is :between(least, most) and least > most }
 

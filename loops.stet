@@ -15,6 +15,10 @@ pub fn Step.new(
   times: Times = :exactly(1),
   ending: Ending = :repeat_last,
 ) -> Step<Pattern, Reply> {
+  claim identical(result.expectation.pattern, old pattern)
+    and identical(result.expectation.script.replies, old replies)
+  claim result.times == times and result.expectation.script.ending == ending
+
   Step { expectation: Expectation { pattern, script: Script { replies, ending } }, times }
 }
 
@@ -26,8 +30,29 @@ pub fn Mock.expect_loop(
   rounds: Rounds = :at_least(1),
   after: [Id] = [],
 ) -> ignorable List<Id> fails SetupError {
+  claim fails == (is_unworkable(steps, rounds) or after.any(id => not (old self).holds(id)))
+  claim if fails error {
+    identical(self, old self) and match error {
+      :unknown_expectation(id) =>
+        not is_unworkable(steps, rounds) and @is_first_bad(id, after) and id.index >= @tallies.size
+      :foreign_expectation(id) =>
+        not is_unworkable(steps, rounds) and @is_first_bad(id, after) and id.index < @tallies.size
+      else => is_mistake_in(error, steps, rounds)
+    }
+  }
+
+  claim if succeeds {
+    @has_added_loop(old self, result, steps, rounds) and @comes_just_after(result[0], after)
+  }
+
+  claim never panics
+
   var counts = List<Count>()
   for step in steps {
+    invariant every done, wanted in counts {
+      steps[done].can_work() and steps[done].is_counted_by(wanted)
+    }
+
     counts.push(workable_count(step.times, step.expectation.script.steps()))
   }
 
@@ -59,6 +84,19 @@ pub fn Mock.expect_next_loop(
   steps: [Step<Pattern, Reply>],
   rounds: Rounds = :at_least(1),
 ) -> ignorable List<Id> fails SetupError {
+  claim fails == is_unworkable(steps, rounds)
+  claim if fails error {
+    identical(self, old self) and is_mistake_in(error, steps, rounds)
+  }
+
+  claim if succeeds {
+    @has_added_loop(old self, result, steps, rounds) and every index in 0..result[0].index {
+      @tallies[result[0].index].after.has(index) == (old self).is_latest_expectation(index)
+    }
+  }
+
+  claim never panics
+
   @expect_loop(steps, rounds, after: @end_of_sequence())
 }
 
@@ -67,5 +105,90 @@ pub fn Mock.rounds_begun(self, step: Id) -> Size {
   // A 0 for any other id could pass for "never went round".
   require is_own(@tallies, step) and @tallies[step.index].in_loop is not none
 
+  // It's the highest round that the log gives any of the loop's steps.
+  claim every entry in @log {
+    if entry.expectation() is some(id)
+        and first_of(@tallies, id.index) == first_of(@tallies, step.index) {
+      entry.round is some(round) and round <= result
+    }
+  }
+
+  claim result == 0 or calls_in(@log, first_of(@tallies, step.index), result) > 0
+  claim never panics
+
   @tallies[step.index].round
+}
+
+// The claims above are written in these terms.
+
+spec fn Step.lacks_replies(self) -> Bool {
+  lacks_replies(@expectation.script.replies.size, @times, @expectation.script.ending)
+}
+
+spec fn Step.can_work(self) -> Bool { not @times.is_impossible() and not @lacks_replies() }
+
+spec fn Step.whole_script(self) -> Int {
+  @expectation.script.replies.size + if @expectation.script.ending is :pass_on { 1 } else { 0 }
+}
+
+spec fn Step.is_counted_by(self, wanted: Count) -> Bool {
+  wanted.stands_for(@times, @whole_script())
+}
+
+spec fn lacks_first_call<Pattern: Owned, Reply: Owned + Copy>(
+  steps: [Step<Pattern, Reply>],
+) -> Bool {
+  steps.size == 0 or steps[0].times.allows(0, steps[0].whole_script())
+}
+
+spec fn is_unworkable<Pattern: Owned, Reply: Owned + Copy>(
+  steps: [Step<Pattern, Reply>],
+  rounds: Rounds,
+) -> Bool {
+  steps.any(step => not step.can_work()) or lacks_first_call(steps) or rounds.is_impossible()
+}
+
+spec fn is_mistake_in<Pattern: Owned, Reply: Owned + Copy>(
+  error: SetupError,
+  steps: [Step<Pattern, Reply>],
+  rounds: Rounds,
+) -> Bool {
+  match error {
+    :no_replies => steps.any(step => step.lacks_replies())
+    :impossible_count => steps.any(step => step.times.is_impossible())
+    :no_first_call => lacks_first_call(steps)
+    :impossible_rounds => rounds.is_impossible()
+    :unknown_expectation(_) | :foreign_expectation(_) => false
+  }
+}
+
+// Whether the only change since `before` is that these steps were added at the end, as one loop
+// that has had no calls.
+spec fn Mock.has_added_loop(
+  self,
+  before: Mock<Call, Reply, Pattern>,
+  ids: [Id],
+  steps: [Step<Pattern, Reply>],
+  rounds: Rounds,
+) -> Bool {
+  first = before.tallies.size
+  ids.size == steps.size
+    and steps.size > 0
+    and @tallies.size == first + steps.size
+    and identical(@log, before.log)
+    and identical(@expectations[..first], before.expectations)
+    and @tallies[..first] == before.tallies
+    and every at, step in steps {
+      tally = @tallies[first + at]
+      ids[at].index == first + at
+        and @holds(ids[at])
+        and identical(@expectations[first + at], step.expectation)
+        and step.is_counted_by(tally.count)
+        and tally.calls == 0
+        and tally.round == 0
+        and tally.in_loop is some(group)
+        and group.first == first
+        and group.last == @tallies.size - 1
+        and every number: Size { group.rounds.holds(number) == rounds.allows(number) }
+    }
 }

@@ -2,7 +2,7 @@
 // that it's given, so these give it ones that stand for any other. The rules about defaults and
 // about several calls are here too.
 
-import ./doubles { Entry, Id, Mock, Spy, Times, UnexpectedCall }
+import ./doubles { Entry, Id, Mock, Spy, Step, Times, UnexpectedCall }
 import ./quoting { as_written }
 
 pub type Subject = Mock<Int, Int, Int>
@@ -81,6 +81,18 @@ pub fn has_documented_defaults(mock: Subject, pattern: Int, replies: List<Int>) 
   full.expect_calls(pattern, replies, :whole_script, :repeat_last, after: [])
   short.expect_next(pattern, replies)
   full.expect_next(pattern, replies, :whole_script, :repeat_last)
+  short == full
+}
+
+pub fn has_documented_loop_defaults(mock: Subject, pattern: Int, replies: List<Int>) -> Bool {
+  require not replies.is_empty()
+  claim succeeds and result
+
+  var short = copy mock, full = copy mock
+  short.expect_loop([Step(pattern, replies)])
+  full.expect_loop([Step(pattern, replies, :exactly(1), :repeat_last)], :at_least(1), after: [])
+  short.expect_next_loop([Step(pattern, replies)])
+  full.expect_next_loop([Step(pattern, replies)], :at_least(1))
   short == full
 }
 
