@@ -3,7 +3,7 @@
 
 pub module
 
-part explain, loops
+part explain, loops, proofs/batches
 
 import ./count { Count, calls_text, count_for, rounds_text }
 import ./order { comes_before, is_ready, points_backward }
@@ -618,11 +618,10 @@ spec fn Mock.has_logged(self, before: Mock<Call, Reply, Pattern>, call: Call) ->
     and identical(@log[before.log.size].call, call)
     and identical(@expectations, before.expectations)
     and @tallies.size == before.tallies.size
-    and (if @log[before.log.size].outcome is :unexpected(_) { @tallies == before.tallies })
-    and every index, tally in before.tallies {
-      is_taken = @log[before.log.size].expectation() is some(id) and id.index == index
-      @tallies[index].has_setup_of(tally)
-        and @tallies[index].calls == tally.calls + if is_taken { 1 } else { 0 }
+    and if @log[before.log.size].expectation() is some(id) {
+      looping.has_counted(before.tallies, @tallies, id.index, @log[before.log.size].round else 0)
+    } else {
+      @tallies == before.tallies
     }
 }
 

@@ -2,7 +2,7 @@
 // that it's given, so these give it ones that stand for any other. The rules about defaults and
 // about several calls are here too.
 
-import ./doubles { Entry, Id, Mock, Spy, Step, Times, UnexpectedCall }
+import ./doubles { Entry, Id, Mock, Rounds, Spy, Step, Times, UnexpectedCall }
 import ./quoting { as_written }
 
 pub type Subject = Mock<Int, Int, Int>
@@ -158,4 +158,39 @@ spec fn all_come_first(log: [Entry<Int, Int>], first: Id, second: Id) -> Bool {
       not (log[sooner].expectation() == second and log[later].expectation() == first)
     }
   }
+}
+
+// The harm that a loop could do is to let a batch go uncommitted. These claims rule it out by
+// counting calls in the log, with no word of rounds but the count that the test asked for.
+pub fn run_batches(
+  edit mock: Subject,
+  rounds: Rounds,
+  calls: [Int],
+  matching: Matching,
+) -> (Id, Id, Id) {
+  claim fails == rounds.is_impossible()
+  claim if succeeds {
+    begun = mock.log.count(entry => entry.expectation() == result.0)
+    committed = mock.log.count(entry => entry.expectation() == result.1)
+    closed = mock.log.count(entry => entry.expectation() == result.2)
+    committed <= begun <= committed + 1
+      and (if closed > 0 { begun == committed and rounds.allows(begun) })
+      and if mock.verify() succeeds { closed == 1 }
+  }
+
+  steps = mock.expect_next_loop([Step(1, [0]), Step(2, [0])], rounds)
+  close = mock.expect_next(3, [0])
+  for call in calls {
+    invariant mock.has_batches(steps[0], steps[1], close, rounds)
+
+    spec before = mock
+    _ = call_with_any_matches(edit mock, call, matching) catch _ { 0 }
+    proof mock.keeps_batches(before, steps[0], steps[1], close, rounds)
+  }
+
+  proof mock.closes_after_batches(steps[0], steps[1], close, rounds)
+  proof mock.counts_by_position(steps[0])
+  proof mock.counts_by_position(steps[1])
+  proof mock.counts_by_position(close)
+  (steps[0], steps[1], close)
 }
