@@ -63,7 +63,7 @@ port to check a driver's startup sequence.
 |-|-|
 | `stub(pattern, replies)` | Answers any number of matching calls. |
 | `expect_calls(pattern, replies)` | Wants one matching call for each reply. It also takes `times:` and `after:`. |
-| `expect_next(pattern, replies)` | The same, but comes after the expectation that was added last. Use it for a sequence. |
+| `expect_next(pattern, replies)` | The same, but comes after the expectation or loop that was added last. Use it for a sequence. |
 | `forbid(pattern)` | Makes every matching call unexpected. |
 
 Each returns an `Id`. One that couldn't work, such as a stub with no replies, fails with a
@@ -83,7 +83,7 @@ Each returns an `Id`. One that couldn't work, such as a stub with no replies, fa
 |-|-|
 | `call(call, matches)` | Returns the reply, or fails with an `UnexpectedCall` that explains itself. The mock is updated either way. |
 | `call_through(call, matches, real)` | The same, but `real` answers the calls that are passed on. With plain `call`, those are unexpected. |
-| `verify()` | Fails with `NotVerified` unless every expectation was met, in any required order, and no call was unexpected. |
+| `verify()` | Fails with `NotVerified` unless every expectation and loop was met, in any required order, and no call was unexpected. |
 | `report()` | Explains why `verify` would fail, and is empty if it wouldn't. A test prints this best. |
 | `problems()`, `log`, `calls()`, `calls_to(id)` | The same facts, as data. |
 
@@ -94,6 +94,66 @@ Calls and patterns have to be printable, as your own variants and `data` records
 are their own patterns, pass `doubles.equal` for `matches`. `doubles/args` has predicates for one
 argument: `Value` for equality, `Range` for order and `Wording` for text. A `Value` of bytes or of
 an optional can't be printed, so put such an argument in a `data` record.
+
+### Loops
+
+A loop is a group of calls that repeats, round after round.
+
+```stet
+import me/doubles { Mock, Step }
+
+test "each batch is committed before the connection closes" {
+  var db = Mock<Text, Int, Text>.new()
+  db.expect_next("connect", [0])
+  steps = db.expect_next_loop([
+    Step("begin", [0]),
+    Step("write", [0], times: :at_least(1)),
+    Step("commit", [0]),
+  ])
+  db.expect_next("close", [0])
+
+  for call in "connect begin write write commit begin write commit close".words() {
+    _ = db.call(call, doubles.equal)
+  }
+
+  expect db.report() == ""
+  expect db.rounds_begun(steps[0]) == 2 and db.log[5].round == 2
+}
+```
+
+Without the last commit, the report would begin:
+
+    call 8, "close", was unexpected
+      #5 "close" matched it, but had to wait for #4 "commit"
+    #4 "commit" wanted 1 call in round 2, and got 0
+    #5 "close" wanted 1 call, and got 0
+    the calls were:
+      1. "connect" went to #1
+      2. "begin" went to #2 in round 1
+
+| For loops | |
+|-|-|
+| `Step(pattern, replies)` | One expectation of a loop. It also takes `ending:`, and `times:`, which is for each round and by default `:exactly(1)`. Its replies run on from round to round. |
+| `expect_loop(steps)` | Adds a loop, whole or not at all, and returns its steps' ids. It also takes `after:`, and `rounds:`, which has the same five forms as `times:` and is by default `:at_least(1)`. |
+| `expect_next_loop(steps)` | The same, but comes after the expectation or loop that was added last. |
+| `rounds_begun(id)` | How many rounds that step's loop has begun. It stops the test if the id isn't a step of this mock. |
+| `log[n].round` | A call's round, from 1, or none if no step took it. `calls_to` gives a step's calls of all rounds. |
+
+- **Rounds.** The first step has to need a call, and loops don't nest. Within a round, the steps are
+  a sequence, and the round is finished once each has its least number of calls. A call to the first
+  step stays in the latest round if that step is still open there. Otherwise it begins a new round,
+  provided that none is unfinished and the count allows another.
+- **Being met.** A loop is met when it has its least number of rounds, and none is unfinished. One
+  that isn't met is one problem: `too_few_calls` for the first step that's short in its unfinished
+  round, or else `too_few_rounds`. Waiting for it is waiting for that step, or else for its first.
+- **Order.** To come after any step is to come after its whole loop. What follows a loop waits until
+  it's met, and once that takes a call, the loop takes no more. Order carries through a loop that's
+  skipped.
+
+**A loop with rounds left takes a call that a later expectation also matches,** since the first
+open expectation takes a call. After a loop of "charge" and "sleep", a last "charge" begins another
+round, and never reaches an expectation of its own. Give such a loop an exact count of rounds, or
+make its "sleep" optional and leave the last expectation out.
 
 ### Ids
 
@@ -116,23 +176,25 @@ A mock or an id can't be a `const`. To use one setup in several tests, build it 
 
 An expectation is open if it has room for another call, all that come before it have had their
 least number of calls, and nothing that comes after it has taken a call. A stub is always open,
-unless you name it in an `after`.
+unless you name it in an `after`. A step is judged on its loop's latest round, and a first step is
+also open if it can begin another.
 
 The rule is applied once, as the call arrives, so add narrow patterns before broad ones. An
 unexpected call is logged, and uses up no reply.
 
 A call looks at every expectation. A million calls to ten stubs take about 0.1 s, and a sequence of
-10,000 steps about 0.4 s.
+10,000 steps about 0.4 s. A call in a loop's 250,000th round costs no more than one in its first.
 
 ### Long reports
 
 A call with more than five reasons is given at most two: that of the last-added expectation that's
 full or too late, and that of the first-added with any other reason. In a sequence, those are the
-steps on either side of the slip. The rest are counted, and `log` still has them all.
+steps on either side of the slip. The rest are counted, and `log` still has them all. A first step
+whose loop allows no more rounds counts as full.
 
 If more than five expectations are short of calls and waiting for another, one line counts them, and
-`problems` still has them all. Every unexpected call is explained, and every call is listed. So one
-repeated call in a sequence of 200 steps gives this, and then the calls:
+`problems` still has them all. A loop counts as one. Every unexpected call is explained, and every
+call is listed. So one repeated call in a sequence of 200 steps gives this, and then the calls:
 
     call 52, "write", was unexpected
       #51 "write" matched it, but allows no more than 1 call
@@ -159,31 +221,39 @@ test "each word is measured once" {
 ## What's proved
 
 - Each setup call adds just what you asked for: its pattern, replies, count, ending and order, with
-  the defaults above. `expect_next` comes after the expectation that was added last, even if that's
-  optional or has taken calls. Nothing else in the mock changes.
-- A setup call fails exactly when it would have no reply to give, its count is impossible, or it
-  comes after an id that isn't the mock's own. Its error says which, and names an id only if
-  nothing else is wrong, and then the first bad one. It changes nothing.
+  the defaults above, and for a loop, each of its steps and its count of rounds. `expect_next` and
+  `expect_next_loop` come after the expectation or loop that was added last, even if that's optional
+  or has taken calls. Nothing else in the mock changes.
+- A setup call fails exactly when it would have no reply to give, a count is impossible, it's a
+  loop that doesn't begin with a step that needs a call, or it comes after an id that isn't the
+  mock's own. Its error says which, and names an id only if nothing else is wrong, and then the
+  first bad one. It changes nothing.
 - An id is a mock's own just when the rule above says so, and then stays so, whatever is added or
   called. Each id that setup returns, or that's in `log` or `problems`, is the mock's own, and it
   has just one for each position.
 - `verify` passes, and `report` and `problems` are empty, exactly when the log has no unexpected
   call, gives each expectation a number of calls within its count, and keeps the required order.
-- Each call goes where the matching rule says, and is logged once. What's logged never changes.
+  For a loop, that's a number of rounds within its count, and each step's calls in every round.
+- Each call goes where the matching rule says, in the round that it says, and is logged once. What's
+  logged never changes, and that includes the round.
+- No round begins, and nothing that follows a loop takes a call, while one of its rounds is
+  unfinished. No loop begins too many rounds, and `rounds_begun` is its highest round in the log.
 - An unexpected call fails, and changes nothing but the log. Its entry has a true reason from each
   expectation of the strictest kind that matched. If it only lacked a real function, it has just
   that reason.
-- No expectation ever takes too many calls, or one that's too early or too late.
+- No expectation ever takes too many calls (for a step, in one round), or one that's too early or
+  too late.
 - An expectation's nth call gets its nth reply, and after the last, what its ending says.
 - A spy runs the real function once for each call, and a mock once for each call that it passes on.
   Both return its reply or its failure unchanged.
-- `problems` has each unexpected call and each expectation that's short of calls once, and nothing
-  else. `calls` has every call and `calls_to` every call that one expectation took, oldest first,
-  including those that were passed on.
+- `problems` has each unexpected call, each loop that isn't met and each other expectation that's
+  short of calls once, and nothing else. `calls` has every call and `calls_to` every call that one
+  expectation took, oldest first, including those that were passed on.
 - An explanation picks each reason and problem once, apart from those that "Long reports" says are
-  counted. Each expectation that it leaves out got no calls, and is waiting for another.
+  counted. Each expectation or loop that it leaves out got no calls, and is waiting for another.
 - Setting a mock up, calling a mock or a spy, and checking either one don't panic, unless your own
-  code does or you give `calls_to` an id that isn't the mock's own.
+  code does, you give `calls_to` an id that isn't the mock's own, or you give `rounds_begun` one
+  that isn't one of its steps.
 
 The generic code is proved with Int for calls, replies and patterns, and with closures that stand for
 any `matches` and any real function (proved.stet).
@@ -194,9 +264,11 @@ The proofs stop at the data. These are only tested:
   name all that the mock is waiting for, and quote text.
 - The order of problems and of reasons, and which reason is given when several are true. Picking the
   first-added and the last-added reason relies on that order.
+- Which error a loop gets when it has several mistakes.
+- That a late round costs no more than an early one.
 - How a pattern is printed for its id, so that different texts give different ids.
 - The predicates in `args`, and `equal`.
 
 A slow model (tests/model.tests) is compared with the mock on generated setups and calls, down to
-the whole text of each report and each unexpected call's failure. That an id given to `calls_to` is
-the mock's own is checked at run time.
+the whole text of each report and each unexpected call's failure. The ids that are given to
+`calls_to` and `rounds_begun` are checked at run time.
