@@ -759,13 +759,6 @@ proof fn stays_in_order<Call: Owned, Reply: Owned>(
   } by {
     looping.open_is_not_passed(tallies, id.index, later)
   }
-
-  prove every entry in log {
-    if entry.expectation() is some(taker) {
-      tallies[taker.index].calls > 0
-        and if entry.round == tallies[taker.index].round { tallies[taker.index].calls_in_round > 0 }
-    }
-  }
 }
 
 // The earlier rounds, the upper limits and the order are always right, which leaves little to
@@ -774,18 +767,6 @@ proof fn Mock.is_satisfied_unless_short(self) {
   claim @is_satisfied()
     == ((every entry in @log { entry.outcome is not :unexpected(_) })
       and every index in 0..@tallies.size { not looping.is_short(@tallies, index) })
-
-  prove every index, tally in @tallies {
-    if tally.in_loop is some(group) and not looping.is_short(@tallies, last_of(@tallies, index)) {
-      group.rounds.holds(tally.round)
-    }
-  }
-
-  prove every index, tally in @tallies {
-    if tally.round > 0 {
-      looping.is_short_of_calls(tally) == not tally.count.holds(calls_in(@log, index, tally.round))
-    }
-  }
 }
 
 // Within one mock a position settles the id, so counting calls by either gives the same number.

@@ -97,15 +97,6 @@ pub fn count_call(edit tallies: [Tally], index: Size, round: Size?) {
       and round is some(number)
       and number > tallies[index].round {
     for step in group.first..group.last + 1 {
-      invariant tallies.size == old tallies.size and every other, was in old tallies {
-        tallies[other]
-          == if group.first <= other < step {
-            Tally { ..was, round: number, calls_in_round: 0 }
-          } else {
-            was
-          }
-      }
-
       tallies[step].round = number
       tallies[step].calls_in_round = 0
     }

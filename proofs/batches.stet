@@ -36,12 +36,6 @@ internal proof fn Mock.closes_after_batches(
     calls_taken(@log, begin.index) == calls_taken(@log, commit.index)
       and rounds.allows(calls_taken(@log, begin.index))
   }
-
-  prove comes_before(@tallies, commit.index, close.index)
-  prove if @tallies[close.index].calls > 0 { not looping.is_short(@tallies, commit.index) }
-  prove if @tallies[close.index].calls > 0 and @tallies[commit.index].in_loop is some(group) {
-    group.rounds.holds(@tallies[commit.index].round)
-  }
 }
 
 internal proof fn Mock.keeps_batches(

@@ -11,8 +11,6 @@ proof fn steps_are_in_order(tallies: [Tally], first: Int, second: Int) {
   }
 
   if 0 <= second < tallies.size and first_of(tallies, second) <= first < second {
-    prove tallies[second].after[0] == second - 1
-    prove first_of(tallies, second - 1) == first_of(tallies, second)
     steps_are_in_order(tallies, first, second - 1)
   }
 }
@@ -26,8 +24,6 @@ proof fn enters_by_first(tallies: [Tally], first: Int, second: Int) {
   }
 
   if comes_before(tallies, first, second) and first < first_of(tallies, second) < second {
-    prove first_of(tallies, second - 1) == first_of(tallies, second)
-    prove comes_before(tallies, first, second - 1)
     enters_by_first(tallies, first, second - 1)
   }
 }
@@ -59,10 +55,8 @@ pub proof fn open_is_not_passed(tallies: [Tally], index: Int, later: Int) {
 
   if not (comes_before(tallies, index, later) and last_of(tallies, index) < later) { return }
   start = first_of(tallies, later)
-  prove last_of(tallies, index) < start
   enters_by_first(tallies, index, later)
   leaves_by_last(tallies, index, start)
-  prove tallies[start].calls_in_round == 0
 }
 
 // A step that's open in the latest round hasn't been passed by another in that round.
@@ -83,7 +77,6 @@ pub proof fn short_step_is_ready(tallies: [Tally], index: Int) {
   }
 
   if not (is_first_short(tallies, index) and tallies[index].in_loop is not none) { return }
-  prove is_ready(tallies, first_of(tallies, index))
   prove every earlier in 0..tallies.size {
     if comes_before(tallies, earlier, index) { not is_short(tallies, earlier) }
   } by {
@@ -98,7 +91,6 @@ pub proof fn counting_is_sound(before: [Tally], now: [Tally], index: Int, round:
   claim is_sound(now)
 
   order.order_is_kept(before, now)
-  prove points_backward(now)
   prove every other: Int {
     first_of(now, other) == first_of(before, other)
       and last_of(now, other) == last_of(before, other)
@@ -106,15 +98,9 @@ pub proof fn counting_is_sound(before: [Tally], now: [Tally], index: Int, round:
 
   prove are_loops_whole(now)
   prove are_within_counts(now)
-  if rule.is_open_in_round(before, index) {
-    prove every other in 0..now.size {
-      if is_short(now, other) { is_short(before, other) }
-    }
+  if rule.is_open_in_round(before, index) { return }
 
-    prove none_began_early(now)
-    return
-  }
-
+  // A new round leaves its loop's steps short again, but nothing that follows the loop has begun.
   last = last_of(before, index)
   prove every other in 0..now.size {
     if other < index or other > last { is_short(now, other) == is_short(before, other) }
@@ -129,8 +115,6 @@ pub proof fn counting_is_sound(before: [Tally], now: [Tally], index: Int, round:
   } by {
     leaves_by_last(before, earlier, later)
   }
-
-  prove none_began_early(now)
 }
 
 // Adding expectations that have had no calls changes nothing for those that were there.
@@ -147,5 +131,4 @@ pub proof fn adding_is_sound(before: [Tally], now: [Tally]) {
   claim is_sound(now)
 
   order.order_is_kept(before, now)
-  prove every index in 0..before.size { is_short(now, index) == is_short(before, index) }
 }
