@@ -112,8 +112,10 @@ pub type Mock<Call: Owned + Copy + Shown, Reply: Owned + Copy, Pattern: Owned + 
   // Just the calls that a step took have a round, and it's one that has begun.
   claim every entry in @log { entry.has_right_round(@tallies) }
 
-  // No round begins while one is unfinished, so each but the latest has all its calls.
+  // A loop's steps stay a sequence, and what follows one of them follows them all.
   claim looping.are_loops_whole(@tallies)
+
+  // No round begins while one is unfinished, so each but the latest has all its calls.
   claim every index, tally in @tallies {
     every round in 1..tally.round { tally.count.holds(calls_in(@log, index, round)) }
   }

@@ -83,7 +83,8 @@ fn Mock.explain(self, problem: Problem) -> Text {
     :too_few_rounds(id) => {
       tally = @tallies[id.index]
       group = tally.in_loop else panic("only a loop has rounds")
-      "the loop from {@label(id)} wanted {group.rounds.in_words(rounds_text)}, and got {tally.round}"
+      wanted = group.rounds.in_words(rounds_text)
+      "the loop from {@label(id)} wanted {wanted}, and got {tally.round}"
     }
   }
 }
@@ -162,7 +163,8 @@ fn Mock.explain_refusal(self, refusal: Refusal) -> Text {
     :full => {
       // A report may come in a later round, when the step is no longer full.
       most = tally.count.most else panic("only a count with a limit can be full")
-      "allows no more than {calls_text(most)}{if tally.in_loop is none { "" } else { " in a round" }}"
+      when = if tally.in_loop is none { "" } else { " in a round" }
+      "allows no more than {calls_text(most)}{when}"
     }
     :too_early(earlier) => "had to wait for {@label(earlier)}"
     :too_late(later) => "had to come before {@label(later)}"
