@@ -11,7 +11,7 @@ None.
 4. No call gets through too often, too early or too late, or when it's forbidden, and no stub
    covers for one that does.
 5. Replies come in the order that they were scripted, and none is skipped. A step's replies run on
-   from round to round.
+   from round to round. Added replies aren't skipped either, even if the script had run out.
 6. A spy calls the real function once for each call, and passes on its reply or failure unchanged.
 7. A mock holds just what the test asked for. No setup call loses or changes a pattern, a reply, a
    count, an ending or an order. A loop is added whole or not at all.
@@ -24,6 +24,7 @@ None.
 11. A call's round never changes.
 12. Loops change nothing for a mock that has none, and a call costs no more in a late round than in
     an early one.
+13. Adding replies changes no pattern, count, order, id, round or logged call, and no other script.
 
 ## Other rules
 - A call edits the mock that it's given, and the edit stays when the call fails. No call returns a
@@ -39,6 +40,11 @@ None.
   later calls.
 - `expect_calls` with no replies and no `times:` wants no calls. Like `:exactly(0)`, it keeps stubs
   from answering, but unlike `forbid` it leaves a call to another expectation that matches.
+- Added replies come once the script has given those that were ahead of them, however many calls its
+  ending has answered. So one that has started over finishes that pass first, and one that has just
+  given its last reply goes on to the new ones.
+- An expectation that's full, closed or wants no calls can be given replies, and they're left over.
+  Only a forbidden pattern refuses them.
 - A call that's passed on counts even if the real function fails. The log says that it failed, and
   doesn't keep the failure.
 - A setup call that fails changes nothing. An error about the count or the replies comes before one
@@ -46,7 +52,8 @@ None.
 - Of several mistakes in a loop, the error is for the first of these: a step's count or replies,
   step by step; a first step that needs no call; the count of rounds; an id. A step needs a reply
   even if its loop allows no rounds.
-- A step with `times: :whole_script` wants one call for each reply in every round.
+- A step with `times: :whole_script` wants one call in every round for each reply that it was set up
+  with.
 - Ids compare patterns as a report prints them. So two Sets that are equal, but in different orders,
   give different ids, and the mocks that hold them aren't equal.
 - An unexpected call gets one reason from each expectation of the strictest kind that matched it.
