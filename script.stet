@@ -4,7 +4,9 @@
 // answers the rest.
 pub type Ending = repeat_last | start_over | pass_on
 
-pub data Script<Reply: Owned + Copy> { replies: List<Reply>, ending: Ending }
+// Calls that the ending answered mustn't use up replies that were added afterward, so `set_aside`
+// of the answered calls don't count toward its place. That's 0 unless it has been given more.
+pub data Script<Reply: Owned + Copy> { replies: List<Reply>, ending: Ending, set_aside: Size = 0 }
 
 // A step for each reply, and one for passing on.
 pub fn Script.steps(self) -> Size {
@@ -13,26 +15,44 @@ pub fn Script.steps(self) -> Size {
 
 // Whether it leaves a call that comes after `answered` others to the real function.
 pub fn Script.passes_on(self, answered: Size) -> Bool {
-  @ending is :pass_on and answered >= @replies.size
+  @ending is :pass_on and answered - @set_aside >= @replies.size
 }
 
 // The reply to a call that comes after `answered` others.
 pub fn Script.reply(self, answered: Size) -> Reply {
-  require @steps() > 0 and not @passes_on(answered)
+  require @steps() > 0 and answered >= @set_aside and not @passes_on(answered)
   claim @gives(answered, result)
 
-  if @ending is :start_over { return @replies[answered % @replies.size] }
-  @replies[min(answered, @replies.size - 1)]
+  counted = answered - @set_aside
+  if @ending is :start_over { return @replies[counted % @replies.size] }
+  @replies[min(counted, @replies.size - 1)]
+}
+
+// Adds replies at the end, and keeps the place that the script has reached after `answered` calls.
+pub fn Script.add(edit self, take more: List<Reply>, answered: Size) {
+  require answered >= @set_aside
+
+  @set_aside = answered - @place(answered)
+  @replies.append(more)
+}
+
+// How many replies it has given in its latest pass. It doesn't start over until a call needs it to.
+fn Script.place(self, answered: Size) -> Size {
+  counted = answered - @set_aside
+  size = @replies.size
+  if @ending is :start_over and counted > size > 0 { return (counted - 1) % size + 1 }
+  min(counted, size)
 }
 
 // Whether this is the reply that the test scripted for a call that comes after `answered` others.
 pub spec fn Script.gives(self, answered: Int, reply: Reply) -> Bool {
   size = @replies.size
-  if answered < 0 or size == 0 { return false }
-  if answered < size { return identical(reply, @replies[answered]) }
+  counted = answered - @set_aside
+  if counted < 0 or size == 0 { return false }
+  if counted < size { return identical(reply, @replies[counted]) }
   match @ending {
     :repeat_last => identical(reply, @replies[size - 1])
-    :start_over => identical(reply, @replies[answered % size])
+    :start_over => identical(reply, @replies[counted % size])
     :pass_on => false
   }
 }

@@ -17,3 +17,32 @@ test "an empty script has no steps, unless it passes on" {
   ending = each(Ending.all)
   expect Script<Int> { replies: [], ending }.steps() == if ending is :pass_on { 1 } else { 0 }
 }
+
+// The next four replies of a script of 7 and 8, if it's given 1 and 2 after `answered` calls.
+fn four_after_adding(answered: Size, ending: Ending) -> List<Int?> {
+  var script = Script<Int> { replies: [7, 8], ending }
+  script.add([1, 2], answered)
+  List.filled_by(4, later => if script.passes_on(answered + later) {
+    none
+  } else {
+    script.reply(answered + later)
+  })
+}
+
+test "added replies come after those that haven't been given yet" {
+  ending = each(Ending.all)
+  expect four_after_adding(0, ending) == [7, 8, 1, 2]
+  expect four_after_adding(1, ending).first_items(3) == [8, 1, 2]
+}
+
+test "added replies come next once a script has run out, however long ago that was" {
+  answered = each(2..9)
+  expect four_after_adding(answered, :repeat_last) == [1, 2, 2, 2]
+  expect four_after_adding(answered, :pass_on) == [1, 2, none, none]
+}
+
+test "a script that has started over finishes its pass before it gives the added replies" {
+  passes = each(1..4)
+  expect four_after_adding(passes * 2, :start_over) == [1, 2, 7, 8]
+  expect four_after_adding(passes * 2 + 1, :start_over) == [8, 1, 2, 7]
+}
