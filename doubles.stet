@@ -72,6 +72,7 @@ pub type SetupError =
   | foreign_expectation(Id)
   | no_first_call
   | impossible_rounds
+  | forbidden_pattern(Id)
 
 SetupError is Shown {
   fn text(self) -> Text {
@@ -82,6 +83,7 @@ SetupError is Shown {
       :foreign_expectation(id) => "{id} belongs to another mock"
       :no_first_call => "a loop must begin with a step that needs a call"
       :impossible_rounds => "the least number of rounds is more than the most"
+      :forbidden_pattern(id) => "{id} is forbidden, so it gives no replies"
     }
   }
 }
@@ -194,7 +196,7 @@ pub fn Mock.expect_calls(
         not is_unworkable and @is_first_bad(id, after) and id.index >= @tallies.size
       :foreign_expectation(id) =>
         not is_unworkable and @is_first_bad(id, after) and id.index < @tallies.size
-      :no_first_call | :impossible_rounds => false
+      :no_first_call | :impossible_rounds | :forbidden_pattern(_) => false
     }
   }
 
@@ -222,8 +224,7 @@ pub fn Mock.expect_next(
     identical(self, old self) and match error {
       :no_replies => lacks_replies(old replies.size, times, ending)
       :impossible_count => times.is_impossible()
-      :unknown_expectation(_) | :foreign_expectation(_) | :no_first_call | :impossible_rounds =>
-        false
+      else => false
     }
   }
 
@@ -258,6 +259,16 @@ pub fn Mock.forbid(edit self, take pattern: Pattern) -> ignorable Id {
   }
 }
 
+// Puts more replies on the end of the script of a stub, an expectation or a step. None is skipped,
+// even if the script had run out. Its ending and its count stay as they were.
+pub fn Mock.add_replies(edit self, id: Id, take replies: List<Reply>) fails SetupError {
+  if replies.is_empty() { fail :no_replies }
+  if not is_own(@tallies, id) { fail @error_for_bad(id) }
+  if @tallies[id.index].kind is :forbidden { fail :forbidden_pattern(id) }
+
+  @expectations[id.index].script.add(replies, answered: @tallies[id.index].calls)
+}
+
 fn Mock.add(
   edit self,
   kind: Kind,
@@ -286,11 +297,13 @@ fn workable_count(times: Times, script_steps: Size) -> Count fails SetupError {
 
 // The positions that an `after` stands for, if all its ids are this mock's own.
 fn Mock.positions_of(self, after: [Id]) -> List<Size> fails SetupError {
-  if after.first_where(id => not is_own(@tallies, id)) is some(id) {
-    fail if id.index < @tallies.size { :foreign_expectation(id) } else { :unknown_expectation(id) }
-  }
-
+  if after.first_where(id => not is_own(@tallies, id)) is some(id) { fail @error_for_bad(id) }
   after.map(id => rule.end_of(@tallies, id.index))
+}
+
+// The error for an id that isn't this mock's own.
+fn Mock.error_for_bad(self, id: Id) -> SetupError {
+  if id.index < @tallies.size { :foreign_expectation(id) } else { :unknown_expectation(id) }
 }
 
 // Assigns a call to an expectation, logs it and returns its reply. `matches` says whether a pattern

@@ -1,0 +1,155 @@
+import doubles { Ending, Id, Step }
+import ./batches { Subject, reasons, send }
+
+// Makes each call with a real function that returns 99, and counts the times that it runs.
+fn send_through(edit mock: Subject, calls: Str, edit runs: Int) -> List<Int> {
+  calls.words().map(call => mock.call_through(call, doubles.equal, _ => {
+    runs += 1
+    99
+  }))
+}
+
+test "a stub gives the rest of its replies, and then the added ones" {
+  var mock = Subject.new()
+  lookup = mock.stub("lookup", [1, 2])
+  expect send(edit mock, "lookup") == [1]
+  mock.add_replies(lookup, [3, 4])
+  expect send(edit mock, "lookup lookup lookup lookup") == [2, 3, 4, 4]
+  expect mock.verify() succeeds
+  expect mock.calls_to(lookup).size == 5
+}
+
+test "a stub starts over when the longer script runs out" {
+  var mock = Subject.new()
+  id = mock.stub("a", [1], ending: :start_over)
+  mock.add_replies(id, [2])
+  mock.add_replies(id, [3])
+  expect send(edit mock, "a a a a a") == [1, 2, 3, 1, 2]
+}
+
+test "a stub passes calls on when the longer script runs out" {
+  var mock = Subject.new(), runs = 0
+  id = mock.stub("a", [1], ending: :pass_on)
+  mock.add_replies(id, [2])
+  expect send_through(edit mock, "a a a", edit runs) == [1, 2, 99]
+  expect runs == 1
+}
+
+test "an expectation keeps the count that was taken from its replies at setup" {
+  var mock = Subject.new()
+  mock.add_replies(mock.expect_calls("charge", [1]), [2])
+  expect send(edit mock, "charge") == [1]
+  expect mock.verify() succeeds
+  expect reasons(mock, "charge") == [`#1 "charge" matched it, but allows no more than 1 call`]
+}
+
+test "an expectation with room for another call gives the added reply" {
+  var mock = Subject.new()
+  mock.add_replies(mock.expect_calls("charge", [1], times: :at_least(1)), [2])
+  expect send(edit mock, "charge charge") == [1, 2]
+}
+
+test "a step that's given a reply keeps its round, and the other step keeps its script" {
+  var mock = Subject.new()
+  ids = mock.expect_loop([Step("select", [0]), Step("poll", [1, 2])])
+  expect send(edit mock, "select poll select") == [0, 1, 0]
+  report = mock.report()
+  mock.add_replies(ids[1], [3])
+  expect mock.rounds_begun(ids[1]) == 2 and mock.report() == report
+  expect send(edit mock, "poll select poll select poll") == [2, 0, 3, 0, 3]
+  expect mock.verify() succeeds
+}
+
+// The words of the refusal, which has to leave the mock as it was.
+fn refusal(edit mock: Subject, id: Id, take replies: List<Int>) -> Text {
+  before = copy mock
+  mock.add_replies(id, replies) catch error {
+    expect mock == before
+    return "{error}"
+  }
+
+  "none"
+}
+
+test "no replies are refused first, then another mock's id, and then a forbidden pattern's" {
+  var mock = Subject.new(), other = Subject.new()
+  stubbed = mock.stub("a", [1])
+  forbidden = mock.forbid("b")
+  other.stub("a", [1])
+  foreign = other.stub("c", [1])
+  unknown = other.stub("d", [1])
+
+  for id in [stubbed, forbidden, foreign, unknown] {
+    expect refusal(edit mock, id, []) == "the script has no reply to give"
+  }
+
+  expect refusal(edit mock, forbidden, [2]) == "#2 is forbidden, so it gives no replies"
+  expect refusal(edit mock, foreign, [2]) == "#2 belongs to another mock"
+  expect refusal(edit mock, unknown, [2]) == "this mock has no expectation #3"
+}
+
+test "a mock and its copy can be given different replies by the one id" {
+  var original = Subject.new()
+  id = original.stub("a", [1])
+  var copied = copy original
+  original.add_replies(id, [2])
+  copied.add_replies(id, [3])
+  expect send(edit original, "a a") == [1, 2]
+  expect send(edit copied, "a a") == [1, 3]
+}
+
+test "a stub that has been repeating its last reply skips none of the added ones" {
+  var mock = Subject.new()
+  id = mock.stub("a", [1])
+  expect send(edit mock, "a a a") == [1, 1, 1]
+  mock.add_replies(id, [2, 3])
+  expect send(edit mock, "a a a a") == [2, 3, 3, 3]
+  mock.add_replies(id, [4])
+  mock.add_replies(id, [5])
+  expect send(edit mock, "a a a") == [4, 5, 5]
+}
+
+test "a stub that has started over finishes its pass, and goes on to the added replies" {
+  var mock = Subject.new()
+  id = mock.stub("a", [1, 2], ending: :start_over)
+  expect send(edit mock, "a a a") == [1, 2, 1]
+  mock.add_replies(id, [3])
+  expect send(edit mock, "a a a a a") == [2, 3, 1, 2, 3]
+  mock.add_replies(id, [4])
+  expect send(edit mock, "a a") == [4, 1]
+}
+
+test "a stub that has been passing calls on gives the added replies, and then passes on again" {
+  var mock = Subject.new(), runs = 0
+  id = mock.stub("a", [], ending: :pass_on)
+  expect send_through(edit mock, "a a", edit runs) == [99, 99]
+  mock.add_replies(id, [1, 2])
+  expect send_through(edit mock, "a a a", edit runs) == [1, 2, 99]
+  expect runs == 3
+}
+
+test "a step that ran out in an earlier round skips none of the added replies" {
+  var mock = Subject.new()
+  ids = mock.expect_loop([Step("select", [0]), Step("poll", [1])])
+  expect send(edit mock, "select poll select poll select") == [0, 1, 0, 1, 0]
+  mock.add_replies(ids[1], [2, 3])
+  expect send(edit mock, "poll select poll") == [2, 0, 3]
+}
+
+test "a call that lacked a reply stays unexpected, and uses up none of the added ones" {
+  var mock = Subject.new()
+  id = mock.stub("a", [1], ending: :pass_on)
+  expect send(edit mock, "a a") == [1, none]
+  report = mock.report()
+  mock.add_replies(id, [2])
+  expect mock.report() == report
+  expect send(edit mock, "a") == [2]
+}
+
+test "an expectation that wants no calls can be given replies, and still takes none" {
+  var mock = Subject.new()
+  id = mock.expect_calls("a", [], times: :exactly(0), ending: each(Ending.all))
+  mock.add_replies(id, [1])
+  expect mock.verify() succeeds
+  expect send(edit mock, "a") == [none]
+}
