@@ -39,6 +39,9 @@ data LoopWish { steps: List<Wish>, rounds: Rounds }
 // A loop that has been added, and the positions of its steps.
 data Group { steps: List<Int>, least: Int, most: Int }
 
+// Replies that a wish was given once it had taken `calls` calls.
+data Addition { wish: Int, calls: Int, replies: List<Int> }
+
 // The real function that a call comes with. Its reply or its failure counts as `real_reply`.
 type Real = absent | replies | breaks
 data RealFailure {}
@@ -62,6 +65,8 @@ type Model {
 
   // This has one for each call that was unexpected.
   explanations: List<Text> = [],
+
+  additions: List<Addition> = [],
 }
 
 fn Model.calls(self, wish: Int) -> Int { @takers.count(taker => taker == wish) }
@@ -121,16 +126,20 @@ fn Wish.mistakes(self) -> List<SetupError> {
   mistakes
 }
 
+fn Model.mistake_in_id(self, named: Named) -> SetupError? {
+  if named.index >= @wishes.size { return :unknown_expectation(named.id()) }
+  if "{named.pattern}" != "{@wishes[named.index].pattern}" {
+    return :foreign_expectation(named.id())
+  }
+
+  none
+}
+
 // Adds a wish, or else returns the errors that its setup may give.
 fn Model.add(edit self, take wish: Wish) -> List<SetupError> {
   var mistakes = wish.mistakes()
   for named in wish.after {
-    if not mistakes.is_empty() { break }
-    if named.index >= @wishes.size {
-      mistakes.push(:unknown_expectation(named.id()))
-    } else if "{named.pattern}" != "{@wishes[named.index].pattern}" {
-      mistakes.push(:foreign_expectation(named.id()))
-    }
+    if mistakes.is_empty() and @mistake_in_id(named) is some(mistake) { mistakes.push(mistake) }
   }
 
   for index, earlier in @wishes {
@@ -173,6 +182,41 @@ fn Model.add_loop(edit self, wish: LoopWish) -> List<SetupError> {
 
   for step in steps { @groups[step] = Group { steps, least, most } }
   []
+}
+
+// Adds replies, or else returns the error.
+fn Model.add_replies(edit self, named: Named, take replies: List<Int>) -> SetupError? {
+  if replies.is_empty() { return :no_replies }
+  if @mistake_in_id(named) is some(mistake) { return mistake }
+  if @wishes[named.index].role is :forbidden { return :forbidden_pattern(named.id()) }
+  @additions.push(Addition { wish: named.index, calls: @calls(named.index), replies })
+  none
+}
+
+// Plays a wish's script from the start, as a queue that its ending refills whenever it's empty.
+fn Model.next_reply(self, index: Int) -> Int {
+  wish = @wishes[index]
+  var script = copy wish.replies, queue = copy wish.replies, given = List<Int>()
+  while given.size <= @calls(index) {
+    for addition in @additions {
+      if addition.wish == index and addition.calls == given.size {
+        script.extend(addition.replies)
+        queue.extend(addition.replies)
+      }
+    }
+
+    if queue.is_empty() {
+      match wish.ending {
+        :repeat_last => queue.push(script[script.size - 1])
+        :start_over => queue.extend(script)
+        :pass_on => queue.push(real_reply)
+      }
+    }
+
+    given.push(queue.remove(0))
+  }
+
+  given[@calls(index)]
 }
 
 // This takes each loop as a whole, so no step precedes another of its own loop.
@@ -231,17 +275,7 @@ fn Model.taker(self, call: Letter) -> Int? {
 fn Model.call(edit self, call: Letter, has_real: Bool) -> Int? {
   var taker = @taker(call), reply: Int? = none
   if taker is some(index) {
-    wish = @wishes[index]
-    var script = copy wish.replies
-    while script.size <= @calls(index) {
-      match wish.ending {
-        :repeat_last => script.push(wish.replies[wish.replies.size - 1])
-        :start_over => script.extend(wish.replies)
-        :pass_on => script.push(real_reply)
-      }
-    }
-
-    reply = script[@calls(index)]
+    reply = @next_reply(index)
     if reply == real_reply and not has_real {
       taker = none
       reply = none
@@ -598,6 +632,23 @@ fn add_to_both(edit mock: Subject, edit model: Model, wish: Wish) {
   }
 }
 
+// Most go to the wish that took the last call, since its script is the likeliest to have run out.
+fn add_replies_to_both(edit mock: Subject, edit model: Model, edit rng: random.Rng) {
+  var index = rng.below(model.wishes.size + 1)
+  if rng.below(3) > 0 and model.takers.last() is some(some(taker)) { index = taker }
+  is_own = index < model.wishes.size and rng.below(8) > 0
+  named = Named { index, pattern: if is_own { model.wishes[index].pattern } else { [:a] } }
+  replies = List.filled_by(rng.below(4), n => 1_000 + model.additions.size * 10 + n)
+
+  before = copy mock
+  if model.add_replies(named, replies) is some(mistake) {
+    expect mock.add_replies(named.id(), replies) fails SetupError(error) and error == mistake
+    expect mock == before
+  } else {
+    mock.add_replies(named.id(), replies)
+  }
+}
+
 fn call_both(edit mock: Subject, edit model: Model, call: Letter, real: Real) {
   var said = ""
   reply: Int? = {
@@ -618,8 +669,8 @@ fn call_both(edit mock: Subject, edit model: Model, call: Letter, real: Real) {
 }
 
 // The mock begins with `steps` wishes that are mostly in sequence, and up to six of any kind. With
-// `has_loops`, about half of all those are loops.
-fn play(seed: u64, steps: Size = 0, has_loops: Bool = false) -> Model {
+// `has_loops`, about half of all those are loops. With `adds_replies`, scripts grow as it goes.
+fn play(seed: u64, steps: Size = 0, has_loops: Bool = false, adds_replies: Bool = false) -> Model {
   var rng = random.new(seed), mock = Subject.new(), model = Model {}
 
   // A run with an unexpected call can never pass, so half of the runs avoid them.
@@ -634,6 +685,10 @@ fn play(seed: u64, steps: Size = 0, has_loops: Bool = false) -> Model {
 
   first_wishes = rng.below(7)
   for step in 0..first_wishes + 14 {
+    while adds_replies and rng.below(4) == 0 {
+      add_replies_to_both(edit mock, edit model, edit rng)
+    }
+
     call = Letter.all[rng.below(3)]
     if step < first_wishes or rng.below(12) == 0 {
       if has_loops and rng.below(2) == 0 {
@@ -716,5 +771,28 @@ test "the runs with loops include plenty that pass after going round, and each k
   reports = models.map(model => model.report())
   for words in ["in a round", "its loop allows", "the loop from", "in round 2, and got"] {
     expect reports.count(report => report.contains(words)) >= 5
+  }
+}
+
+test "a mock that's given more replies agrees with the model" (seed: u64, has_loops: Bool) {
+  set_time_limit(120s)
+  _ = play(seed, has_loops: has_loops, adds_replies: true)
+}
+
+// Whether a script with this ending was given more after it had run out, and then took a call.
+fn Model.has_late_addition(self, ending: Ending) -> Bool {
+  @additions.any(added => {
+    wish = @wishes[added.wish]
+    wish.ending == ending
+      and @additions.first_where(other => other.wish == added.wish) == added
+      and wish.replies.size < added.calls < @calls(added.wish)
+  })
+}
+
+test "the runs with more replies include plenty that add them after each ending has applied" {
+  set_time_limit(120s)
+  models = List.filled_by(300, seed => play(u64(seed), adds_replies: true))
+  for ending in Ending.all {
+    expect models.count(model => model.has_late_addition(ending)) >= 5
   }
 }
