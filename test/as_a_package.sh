@@ -49,5 +49,15 @@ test "a loop can be set up, and its rounds, problems and reasons can be printed"
   expect mock.log[0].round == 1 and mock.rounds_begun(ids[1]) == 1
   expect mock.log[1].outcome is :unexpected([refusal]) and "{refusal.obstacle}" == "no_more_rounds"
 }
+
+test "replies can be added, and a refusal can be matched and printed" {
+  var mock = Mock<Text, Int, Text>.new()
+  mock.add_replies(mock.stub("open", [1]), [2])
+  expect mock.call("open", doubles.equal) == 1 and mock.call("open", doubles.equal) == 2
+  close = mock.forbid("close")
+  expect mock.add_replies(close, [1]) fails doubles.SetupError(error)
+    and error == :forbidden_pattern(close)
+    and "{error}" == "#2 is forbidden, so it gives no replies"
+}
 END
 stet test user.tests

@@ -93,6 +93,21 @@ fn many_rounds() {
   if late > early * 5 { fail WrongAnswer { run: "a late round" } }
 }
 
+// Adds each reply just before it's needed, and asks for it twice, so the script keeps running out.
+fn many_additions(additions: Size) {
+  var mock = Subject.new()
+  id = mock.stub(0, [-1])
+  _ = mock.call(0, doubles.equal)
+  for reply in 0..additions {
+    mock.add_replies(id, [reply])
+    for _ in 0..2 {
+      if mock.call(0, doubles.equal) != reply { fail WrongAnswer { run: "many additions" } }
+    }
+  }
+
+  mock.verify()
+}
+
 fn main() {
   start = Clock.monotonic()
   many_calls(1_000_000)
@@ -101,4 +116,5 @@ fn main() {
   Console.print("many calls: {middle - start}, a long sequence: {Clock.monotonic() - middle}")
   skipped_step()
   many_rounds()
+  many_additions(1_000_000)
 }
