@@ -140,6 +140,9 @@ pub type Mock<Call: Owned + Copy + Shown, Reply: Owned + Copy, Pattern: Owned + 
     tally.count.most == 0 or @expectations[index].script.steps() > 0
   }
 
+  // A script only sets aside calls that it has answered.
+  claim every index, tally in @tallies { @expectations[index].script.set_aside <= tally.calls }
+
   // What has been logged is never revised.
   claim every pub method {
     @log.size >= old @log.size and identical(@log[..old @log.size], old @log)
@@ -262,6 +265,23 @@ pub fn Mock.forbid(edit self, take pattern: Pattern) -> ignorable Id {
 // Puts more replies on the end of the script of a stub, an expectation or a step. None is skipped,
 // even if the script had run out. Its ending and its count stay as they were.
 pub fn Mock.add_replies(edit self, id: Id, take replies: List<Reply>) fails SetupError {
+  spec is_given = not (old replies).is_empty()
+
+  claim succeeds == (is_given and (old self).holds(id) and not (old self).forbids(id))
+  claim if fails error {
+    identical(self, old self) and match error {
+      :no_replies => not is_given
+      :unknown_expectation(bad) => is_given and bad == id and id.index >= @tallies.size
+      :foreign_expectation(bad) =>
+        is_given and bad == id and id.index < @tallies.size and not @holds(id)
+      :forbidden_pattern(bad) => is_given and bad == id and @holds(id) and @forbids(id)
+      else => false
+    }
+  }
+
+  claim if succeeds { @has_extended(old self, id, old replies) }
+  claim never panics
+
   if replies.is_empty() { fail :no_replies }
   if not is_own(@tallies, id) { fail @error_for_bad(id) }
   if @tallies[id.index].kind is :forbidden { fail :forbidden_pattern(id) }
@@ -277,6 +297,8 @@ fn Mock.add(
   times: Times,
   after: [Id],
 ) -> Id fails SetupError {
+  proved require answers.set_aside == 0
+
   wanted = workable_count(times, answers.steps())
   earlier = @positions_of(after)
 
@@ -601,10 +623,33 @@ spec fn Mock.has_script(self, id: Id, replies: [Reply], times: Times, ending: En
   answers = @expectations[id.index].script
   identical(answers.replies, replies)
     and answers.ending == ending
+    and answers.set_aside == 0
     and @tallies[id.index].count.stands_for(
       times,
       replies.size + if ending is :pass_on { 1 } else { 0 },
     )
+}
+
+spec fn Mock.forbids(self, id: Id) -> Bool { @tallies[id.index].kind is :forbidden }
+
+// Whether the only change since `before` is that one script has these replies on its end. It has
+// kept its place, so it skips no reply and gives none again.
+spec fn Mock.has_extended(self, before: Mock<Call, Reply, Pattern>, id: Id, more: [Reply]) -> Bool {
+  @tallies == before.tallies
+    and identical(@log, before.log)
+    and @expectations.size == before.expectations.size
+    and every index, was in before.expectations {
+      now = @expectations[index]
+      calls = calls_taken(@log, index)
+      if index == id.index {
+        identical(now.pattern, was.pattern)
+          and identical(now.script.replies, was.script.replies + more)
+          and now.script.ending == was.script.ending
+          and now.script.reached(calls) == was.script.reached(calls)
+      } else {
+        identical(now, was)
+      }
+    }
 }
 
 // Whether an expectation comes after just these others, and after the whole loop for any step.

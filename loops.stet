@@ -7,6 +7,7 @@ pub type Step<Pattern: Owned, Reply: Owned + Copy> {
   expectation: Expectation<Pattern, Reply>,
   times: Times,
 }
+  claim @expectation.script.set_aside == 0
 
 // The count is for each round, and the replies run on from one round to the next.
 pub fn Step.new(

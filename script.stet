@@ -31,6 +31,8 @@ pub fn Script.reply(self, answered: Size) -> Reply {
 // Adds replies at the end, and keeps the place that the script has reached after `answered` calls.
 pub fn Script.add(edit self, take more: List<Reply>, answered: Size) {
   require answered >= @set_aside
+  claim identical(@replies, old @replies + old more) and @ending == old @ending
+  claim @set_aside <= answered and @reached(answered) == (old self).reached(answered)
 
   @set_aside = answered - @place(answered)
   @replies.append(more)
@@ -38,6 +40,9 @@ pub fn Script.add(edit self, take more: List<Reply>, answered: Size) {
 
 // How many replies it has given in its latest pass. It doesn't start over until a call needs it to.
 fn Script.place(self, answered: Size) -> Size {
+  proved require answered >= @set_aside
+  claim result == @reached(answered)
+
   counted = answered - @set_aside
   size = @replies.size
   if @ending is :start_over and counted > size > 0 { return (counted - 1) % size + 1 }
@@ -55,4 +60,13 @@ pub spec fn Script.gives(self, answered: Int, reply: Reply) -> Bool {
     :start_over => identical(reply, @replies[counted % size])
     :pass_on => false
   }
+}
+
+// How many of its replies are behind it after `answered` calls. The rest are given before its
+// ending next applies.
+pub spec fn Script.reached(self, answered: Int) -> Int {
+  size = @replies.size
+  counted = answered - @set_aside
+  if counted <= size { return counted }
+  if @ending is :start_over and size > 0 and counted % size > 0 { counted % size } else { size }
 }
