@@ -3,7 +3,7 @@
 
 pub module
 
-part explain, loops, proofs/batches
+part explain, loops, proofs/batches, proofs/replies
 
 import ./count { Count, calls_text, count_for, rounds_text }
 import ./order { comes_before, is_ready, points_backward }

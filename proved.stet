@@ -2,7 +2,7 @@
 // that it's given, so these give it ones that stand for any other. The rules about defaults and
 // about several calls are here too.
 
-import ./doubles { Entry, Id, Mock, Rounds, Spy, Step, Times, UnexpectedCall }
+import ./doubles { Ending, Entry, Id, Mock, Rounds, Spy, Step, Times, UnexpectedCall }
 import ./quoting { as_written }
 
 pub type Subject = Mock<Int, Int, Int>
@@ -193,4 +193,60 @@ pub fn run_batches(
   proof mock.counts_by_position(steps[1])
   proof mock.counts_by_position(close)
   (steps[0], steps[1], close)
+}
+
+// What a script belongs to.
+pub type Owner = stub | expectation | step
+
+// What a test or its code does next. An addition may be for any id at all.
+pub type Action = call(Int) | add(Id, List<Int>)
+
+// The harm that adding replies could do is to skip one, or give one again before the ending says
+// to. This rules it out by following a script reply by reply, with no word of how many calls it has
+// had, through any run of calls and additions.
+pub fn skips_no_reply(
+  edit mock: Subject,
+  owner: Owner,
+  replies: List<Int>,
+  times: Times,
+  ending: Ending,
+  actions: [Action],
+  matching: Matching,
+) -> Bool {
+  require not replies.is_empty() or ending is :pass_on
+  claim if not times.is_impossible() { succeeds and result }
+
+  id = match owner {
+    :stub => mock.stub(0, replies, ending)
+    :expectation => mock.expect_next(0, replies, times, ending)
+    :step => mock.expect_next_loop([Step(1, [0]), Step(0, replies, times, ending)])[1]
+  }
+
+  var script = copy replies, next: Size = 0
+  for action in actions {
+    invariant mock.is_at(id, script, ending, next)
+
+    match action {
+      :add(to, more) => {
+        mock.add_replies(to, more) catch _ { continue }
+        if to == id { script.extend(more) }
+      }
+      :call(call) => {
+        spec before = mock
+        var real = Real { reply: 0, calls: [] }
+        reply = call_through_to_any_function(edit mock, call, matching, edit real) catch _ {
+          continue
+        }
+
+        if mock.log[mock.log.size - 1].expectation() != id { continue }
+        proof before.moves_by_one(id)
+        is_passed_on = not real.calls.is_empty()
+        if is_passed_on != (next == script.size and ending is :pass_on) { return false }
+        if next < script.size { next += 1 } else if ending is :start_over { next = 1 }
+        if not is_passed_on and reply != script[next - 1] { return false }
+      }
+    }
+  }
+
+  true
 }
