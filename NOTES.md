@@ -40,9 +40,8 @@ None.
   later calls.
 - `expect_calls` with no replies and no `times:` wants no calls. Like `:exactly(0)`, it keeps stubs
   from answering, but unlike `forbid` it leaves a call to another expectation that matches.
-- Added replies come once the script has given those that were ahead of them, however many calls its
-  ending has answered. So one that has started over finishes that pass first, and one that has just
-  given its last reply goes on to the new ones.
+- A script starts over only when a call needs it to. So one that has just given its last reply, in
+  any pass, goes on to the replies that are added then.
 - An expectation that's full, closed or wants no calls can be given replies, and they're left over.
   Only a forbidden pattern refuses them.
 - A call that's passed on counts even if the real function fails. The log says that it failed, and

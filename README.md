@@ -95,6 +95,38 @@ are their own patterns, pass `doubles.equal` for `matches`. `doubles/args` has p
 argument: `Value` for equality, `Range` for order and `Wording` for text. A `Value` of bytes or of
 an optional can't be printed, so put such an argument in a `data` record.
 
+### Adding replies
+
+A test often learns a reply only as it goes. `add_replies(id, replies)` puts more on the end of the
+script of a stub, an expectation or a step, at any time and as often as you like.
+
+```stet
+import me/doubles { Mock }
+
+test "the lookup finds the order that was just placed" {
+  var shop = Mock<Text, Int, Text>.new()
+  shop.expect_calls("place", [42])
+  lookup = shop.stub("lookup", [0])
+  for _ in 0..3 { expect shop.call("lookup", doubles.equal) == 0 }
+
+  order = shop.call("place", doubles.equal)
+  shop.add_replies(lookup, [order])
+  expect shop.call("lookup", doubles.equal) == 42
+  expect shop.report() == ""
+}
+```
+
+- **No reply is skipped.** The script gives the replies that it has left, and then the new ones. If
+  it had run out, they come next, however many calls its ending has answered. If it's partway
+  through starting over, it finishes that pass first.
+- **The ending stays,** and applies when the longer script runs out.
+- **The count stays,** even one that was taken from the number of replies at setup. So give `times:`
+  to an expectation that's to take more calls, or the new replies will be left over.
+
+It isn't a call, and reports don't mention it. It fails with a `SetupError`, and changes nothing,
+for the first of these that applies: no replies are given, the id isn't the mock's own, or it's that
+of a forbidden pattern.
+
 ### Loops
 
 A loop is a group of calls that repeats, round after round.
@@ -158,9 +190,9 @@ make its "sleep" optional and leave the last expectation out.
 ### Ids
 
 A mock takes an id as its own exactly when it holds, at that id's position, a pattern that prints
-the same as the one that the id was given for. Any other id fails the setup if it's in an `after`,
-and stops the test if it's given to `calls_to`. A copy of a mock accepts the ids from before it was
-copied, and the ids in `log` and `problems` equal those that setup returned.
+the same as the one that the id was given for. Any other id is a `SetupError` in an `after` or in
+`add_replies`, and stops the test if it's given to `calls_to`. A copy of a mock accepts the ids from
+before it was copied, and the ids in `log` and `problems` equal those that setup returned.
 
 A plain value has no identity, so there's a limit: two mocks with the same printed pattern at the
 same position can't be told apart, and each accepts the other's id for it.
@@ -228,6 +260,9 @@ test "each word is measured once" {
   loop that doesn't begin with a step that needs a call, or it comes after an id that isn't the
   mock's own. Its error says which, and names an id only if nothing else is wrong, and then the
   first bad one. It changes nothing.
+- `add_replies` puts just those replies on the end of that one script, which keeps its place and its
+  ending. Nothing else in the mock changes. It fails exactly when "Adding replies" says, with the
+  first error that applies, and then changes nothing.
 - An id is a mock's own just when the rule above says so, and then stays so, whatever is added or
   called. Each id that setup returns, or that's in `log` or `problems`, is the mock's own, and it
   has just one for each position.
@@ -243,7 +278,9 @@ test "each word is measured once" {
   that reason.
 - No expectation ever takes too many calls (for a step, in one round), or one that's too early or
   too late.
-- An expectation's nth call gets its nth reply, and after the last, what its ending says.
+- An expectation's nth call gets its nth reply, and after the last, what its ending says. If replies
+  are added, whenever that is, each call gets the next one in the longer script, and the ending
+  applies only at its end.
 - A spy runs the real function once for each call, and a mock once for each call that it passes on.
   Both return its reply or its failure unchanged.
 - `problems` has each unexpected call, each loop that isn't met and each other expectation that's
@@ -251,15 +288,16 @@ test "each word is measured once" {
   expectation took, oldest first, including those that were passed on.
 - An explanation picks each reason and problem once, apart from those that "Long reports" says are
   counted. Each expectation or loop that it leaves out got no calls, and is waiting for another.
-- Setting a mock up, calling a mock or a spy, and checking either one don't panic, unless your own
-  code does, you give `calls_to` an id that isn't the mock's own, or you give `rounds_begun` one
-  that isn't one of its steps.
+- Setting a mock up, adding replies, calling a mock or a spy, and checking either one don't panic,
+  unless your own code does, you give `calls_to` an id that isn't the mock's own, or you give
+  `rounds_begun` one that isn't one of its steps.
 
 The generic code is proved with Int for calls, replies and patterns, and with closures that stand for
 any `matches` and any real function (proved.stet).
 
 The proofs stop at the data. These are only tested:
 
+- The words of a setup error.
 - The words of a report and of a failure: that they spell out what was picked and count the rest,
   name all that the mock is waiting for, and quote text.
 - The order of problems and of reasons, and which reason is given when several are true. Picking the
@@ -269,6 +307,6 @@ The proofs stop at the data. These are only tested:
 - How a pattern is printed for its id, so that different texts give different ids.
 - The predicates in `args`, and `equal`.
 
-A slow model (tests/model.tests) is compared with the mock on generated setups and calls, down to
-the whole text of each report and each unexpected call's failure. The ids that are given to
-`calls_to` and `rounds_begun` are checked at run time.
+A slow model (tests/model.tests) is compared with the mock on generated setups, calls and added
+replies, down to the whole text of each report and each unexpected call's failure. The ids that are
+given to `calls_to` and `rounds_begun` are checked at run time.
