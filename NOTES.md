@@ -42,7 +42,7 @@ None.
   from answering, but unlike `forbid` it leaves a call to another expectation that matches.
 - A script starts over only when a call needs it to. So one that has just given its last reply, in
   any pass, goes on to the replies that are added then.
-- An expectation that's full, closed or wants no calls can be given replies, and they're left over.
+- An expectation that can never take another call may still be given replies, which are left over.
   Only a forbidden pattern refuses them.
 - A call that's passed on counts even if the real function fails. The log says that it failed, and
   doesn't keep the failure.
