@@ -258,14 +258,14 @@ test "each word is measured once" {
   or has taken calls. Nothing else in the mock changes.
 - A setup call fails exactly when it would have no reply to give, a count is impossible, it's a
   loop that doesn't begin with a step that needs a call, or it comes after an id that isn't the
-  mock's own. Its error says which, and names an id only if nothing else is wrong, and then the
-  first bad one. It changes nothing.
-- `add_replies` puts just those replies on the end of that one script, which keeps its place and its
-  ending. Nothing else in the mock changes. It fails exactly when "Adding replies" says, with the
-  first error that applies, and then changes nothing.
-- An id is a mock's own just when the rule above says so, and then stays so, whatever is added or
-  called. Each id that setup returns, or that's in `log` or `problems`, is the mock's own, and it
-  has just one for each position.
+  mock's own. It then changes nothing, and its error names the mistake. If only ids are wrong, it
+  names the first bad one.
+- `add_replies` puts the given replies on the end of one script, and changes nothing else in the
+  mock. It fails exactly when "Adding replies" says, with the first error that applies, and then
+  changes nothing.
+- A mock takes an id as its own exactly when "Ids" says, and goes on doing so, whatever is added or
+  called. Setup, `log` and `problems` all give the same id for an expectation, and it's the mock's
+  own.
 - `verify` passes, and `report` and `problems` are empty, exactly when the log has no unexpected
   call, gives each expectation a number of calls within its count, and keeps the required order.
   For a loop, that's a number of rounds within its count, and each step's calls in every round.
@@ -274,13 +274,13 @@ test "each word is measured once" {
 - No round begins, and nothing that follows a loop takes a call, while one of its rounds is
   unfinished. No loop begins too many rounds, and `rounds_begun` is its highest round in the log.
 - An unexpected call fails, and changes nothing but the log. Its entry has a true reason from each
-  expectation of the strictest kind that matched. If it only lacked a real function, it has just
-  that reason.
+  forbidden pattern that matched, or if none did, from each expectation that did, or else from each
+  stub that did. If it only lacked a real function, it has just that reason.
 - No expectation ever takes too many calls (for a step, in one round), or one that's too early or
   too late.
-- An expectation's nth call gets its nth reply, and after the last, what its ending says. If replies
-  are added, whenever that is, each call gets the next one in the longer script, and the ending
-  applies only at its end.
+- A stub, an expectation or a step gives its replies in order, and skips none, even of those that
+  are added later. After the last, it does what its ending says. One case, the first in the list
+  below, is only tested.
 - A spy runs the real function once for each call, and a mock once for each call that it passes on.
   Both return its reply or its failure unchanged.
 - `problems` has each unexpected call, each loop that isn't met and each other expectation that's
@@ -295,8 +295,11 @@ test "each word is measured once" {
 The generic code is proved with Int for calls, replies and patterns, and with closures that stand for
 any `matches` and any real function (proved.stet).
 
-The proofs stop at the data. These are only tested:
+These are only tested:
 
+- That plain `call` gets a reply that was added after the script had passed calls on. The proofs
+  rule out a wrong reply there, but not a refusal for lack of a real function. For `call_through`,
+  they rule out both.
 - The words of a setup error.
 - The words of a report and of a failure: that they spell out what was picked and count the rest,
   name all that the mock is waiting for, and quote text.
