@@ -52,3 +52,75 @@ refuse a call for lack of a real function, though an added reply is due. `has_ru
 calls that were passed on as replies given, and `skips_no_reply` never uses plain `call`. A scratch
 copy with that slip passed `stet prove`, and failed just one test, in tests/model.tests. The
 committed code gives the right reply, and README.md now says that this part is only tested.
+
+## 2027-01-06, a second review, of 1636e23
+
+**One bug found, which is of speed.** No reply or verdict broke a written rule.
+
+### The bug: a failing test takes three minutes, and times out before its report
+
+The test expects each page of a 4 MB image to be written once, in any order. The code is off by one
+page. Each failure is swallowed, as it is behind the port in examples/sensor.tests.
+
+```stet
+import me/doubles { Mock }
+
+type Call = write_page(Int, List<u8>) | flush
+
+fn page(n: Int) -> List<u8> { List.filled_by(4096, i => u8.wrap(i + n)) }
+
+test "each page of a 4 MB image is written once, in any order" {
+  var flash = Mock<Call, Int, Call>.new()
+  for n in 0..1024 { flash.expect_calls(:write_page(n, page(n)), [0]) }
+  for n in 0..1024 { _ = flash.call(:write_page(n + 1, page(n)), doubles.equal) catch _ { 0 } }
+  expect flash.report() == ""
+}
+```
+
+**What it should do:** fail within seconds, and print the report, since SPEC.md asks for a
+verification that explains what went wrong. Without the slip the test takes 0.4 s. With the slip and
+`expect_next` it has its report in 1.2 s.
+
+**What it did:** `stet test` gave up at its limit of 30 s, as INCONCLUSIVE, and said nothing about
+the calls. Given more time, it failed after 191 s. An optimized build takes 41 s, and a test of 256
+pages takes 10 s.
+
+Some of that time is owed to a written rule. Each failure has to name all that the mock is waiting
+for, which here is 19 MB. But a test that built the same failures by hand took 23 s, and not 191.
+To go much below that, the owner would have to let a failure say less.
+
+### What else was tried
+
+The package was added to a separate project, and tried where the first review hadn't looked.
+
+- About 30 types as calls, patterns and replies, among them tuples, Maps, Decimals, dates, Urls, a
+  tree 300 deep, and optionals and bytes inside variants and records. Replies of `none` and `()`.
+- A spy behind a port, around a function that waits. A passed-on call that's cut short by a deadline.
+  A mock under `backoff.retry_any_failure`, and one that's shared by isolated tasks that panic.
+- Calls and added replies that are taken from the mock's own log, and a reply that's edited afterward.
+- Plain `call` for a reply that's added after calls were passed on, which README.md says is only tested.
+- What a failing test or `main` prints for `report` and `verify`.
+
+### For the owner to decide
+
+None of these breaks a written rule, but each was seen, and could hurt a user.
+
+1. **Urls that differ only in path or query look alike, in reports and to ids.** Stet prints a Url
+   without those parts. With `type Call = get(Url) | post(Url)`, a post to /refund in place of /charge
+   reads `call 1, post(https://HOST/...), was unexpected`, and then `the mock is waiting for #1
+   post(https://HOST/...)`. Worse, a mock whose #1 is a stub for /ping accepts another mock's id for
+   /charge. With /receipt after that id, receipt and then charge verifies in both mocks, which is the
+   mistake that ids were meant to refuse. Giving Call its own `Shown` text, with `Str(url)`, mends
+   both, but README.md doesn't say so. A `Shown` text that's a LogLine has the same trouble with
+   long texts, which it cuts short.
+2. **A test can verify a copy that never got the calls.** After `mock.forbid("drop")` and
+   `with Db = FakeDb { mock } { _ = Db.run("drop") }`, `mock.report()` is empty, since the fake holds a
+   copy. `stet check` doesn't warn. A mock with only stubs and forbidden patterns then passes whatever
+   the code did. The sensor example rightly reads `Bus.mock`, but README.md doesn't warn of this.
+3. **A spy can't watch every function.** It doesn't compile if the real function calls back through
+   the same spy, as a recursive one would, or if it waits and several tasks share the spy. README.md
+   names neither limit.
+4. **Some things can't be printed, beyond what README.md lists.** A pattern that holds a `Value<Url>`
+   doesn't compile. Nor, from another project, does interpolating `mock.log`, an outcome or `spy.log`.
+5. **README.md doesn't say that tests run slower than its times.** Under a plain `stet test`, which
+   doesn't optimize, its 0.1 s and 0.4 s were about 1 s and 4 s, compiling included.
