@@ -1,5 +1,5 @@
-import doubles { Ending, Id, Step }
-import ./batches { Subject, reasons, send }
+import doubles { Ending, Id, Step, Times }
+import ./batches { Subject, reasons, send, steps }
 
 // Makes each call with a real function that returns 99, and counts the times that it runs.
 fn send_through(edit mock: Subject, calls: Str, edit runs: Int) -> List<Int> {
@@ -146,10 +146,63 @@ test "a call that lacked a reply stays unexpected, and uses up none of the added
   expect send(edit mock, "a") == [2]
 }
 
-test "an expectation that wants no calls can be given replies, and still takes none" {
+test "an expectation that was set up with no replies wants no calls, and can't be given any" {
   var mock = Subject.new()
-  id = mock.expect_calls("a", [], times: :exactly(0), ending: each(Ending.all))
-  mock.add_replies(id, [1])
+  lookup = mock.expect_calls("lookup", [])
+  expect refusal(edit mock, lookup, [42]) == "#1 allows no calls, so it gives no replies"
+  expect refusal(edit mock, lookup, []) == "the script has no reply to give"
+}
+
+test "an expectation whose count allows no calls refuses replies, and still takes no call" {
+  var mock = Subject.new()
+  times: Times = each(:exactly(0), :at_most(0), :between(0, 0))
+  id = mock.expect_calls("a", List.filled(each(0, 1), 0), times, ending: each(Ending.all))
+  expect refusal(edit mock, id, [42]) == "#1 allows no calls, so it gives no replies"
+  expect refusal(edit mock, id, []) == "the script has no reply to give"
   expect mock.verify() succeeds
   expect send(edit mock, "a") == [none]
+}
+
+test "each step of a loop that allows no rounds refuses replies" {
+  var mock = Subject.new()
+  ids = mock.expect_loop(steps(["a", "b"]), each(:exactly(0), :at_most(0), :between(0, 0)))
+  expect refusal(edit mock, ids[0], [42]) == "#1 allows no calls, so it gives no replies"
+  expect refusal(edit mock, ids[1], [42]) == "#2 allows no calls, so it gives no replies"
+  for id in ids {
+    expect refusal(edit mock, id, []) == "the script has no reply to give"
+  }
+}
+
+test "a step that allows no calls refuses replies, and the rest of its loop accepts them" {
+  var mock = Subject.new()
+  ids = mock.expect_loop([Step("a", [0]), Step("b", [0], times: :exactly(0))])
+  expect refusal(edit mock, ids[1], [42]) == "#2 allows no calls, so it gives no replies"
+  expect refusal(edit mock, ids[1], []) == "the script has no reply to give"
+  expect mock.add_replies(ids[0], [42]) succeeds
+}
+
+test "another mock's id is refused as that, even where this mock allows no calls" {
+  var mock = Subject.new(), other = Subject.new()
+  mock.expect_calls("a", [])
+  expect refusal(edit mock, other.expect_calls("b", []), [42]) == "#1 belongs to another mock"
+}
+
+test "an expectation that passes on waits for its call, and accepts replies even once it's full" {
+  var mock = Subject.new()
+  lookup = mock.expect_calls("lookup", [], ending: :pass_on)
+  mock.add_replies(lookup, [42])
+  expect mock.verify() fails _
+  expect send(edit mock, "lookup") == [42]
+  expect mock.verify() succeeds
+  mock.add_replies(lookup, [43])
+  expect mock.verify() succeeds
+}
+
+test "what has only become too late, or has had all its rounds, still accepts replies" {
+  var mock = Subject.new()
+  skipped = mock.expect_next("a", [0], times: :any_number)
+  ids = mock.expect_next_loop(steps(["b", "c"]), :exactly(1))
+  send(edit mock, "b c")
+  for id in [skipped, ids[0], ids[1]] { expect mock.add_replies(id, [42]) succeeds }
+  expect mock.verify() succeeds
 }
