@@ -250,3 +250,30 @@ pub fn skips_no_reply(
 
   true
 }
+
+// Adding replies could also mislead a test into thinking that a call is expected, when none can
+// come. These claims go by the counts that the test asked for, whatever calls have been made since.
+pub fn accepts_replies(
+  edit mock: Subject,
+  times: Times,
+  rounds: Rounds?,
+  calls: [Int],
+  matching: Matching,
+) -> Bool {
+  claim fails == (times.is_impossible() or (rounds is some(wanted) and wanted.is_impossible()))
+  claim if succeeds {
+    allows_a_call = any number: Size { number > 0 and times.allows(number, 1) }
+    allows_a_round = any number: Size { number > 0 and (rounds else :any_number).allows(number) }
+    result == (allows_a_call and allows_a_round)
+  }
+
+  id = if rounds is some(wanted) {
+    mock.expect_next_loop([Step(1, [0]), Step(0, [0], times)], wanted)[1]
+  } else {
+    mock.expect_next(0, [0], times)
+  }
+
+  make_any_calls(edit mock, calls, matching)
+  mock.add_replies(id, [0]) catch _ { return false }
+  true
+}
