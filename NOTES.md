@@ -25,6 +25,7 @@ None.
 12. Loops change nothing for a mock that has none, and a call costs no more in a late round than in
     an early one.
 13. Adding replies changes no pattern, count, order, id, round or logged call, and no other script.
+14. Replies are never added to something that was set up to take no calls.
 
 ## Other rules
 - A call edits the mock that it's given, and the edit stays when the call fails. No call returns a
@@ -42,8 +43,6 @@ None.
   from answering, but unlike `forbid` it leaves a call to another expectation that matches.
 - A script starts over only when a call needs it to. So one that has just given its last reply, in
   any pass, goes on to the replies that are added then.
-- An expectation that can never take another call may still be given replies, which are left over.
-  Only a forbidden pattern refuses them.
 - A call that's passed on counts even if the real function fails. The log says that it failed, and
   doesn't keep the failure.
 - A setup call that fails changes nothing. An error about the count or the replies comes before one

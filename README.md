@@ -124,8 +124,30 @@ test "the lookup finds the order that was just placed" {
   to an expectation that's to take more calls, or the new replies will be left over.
 
 It isn't a call, and reports don't mention it. It fails with a `SetupError`, and changes nothing,
-for the first of these that applies: no replies are given, the id isn't the mock's own, or it's that
-of a forbidden pattern.
+for the first of these that applies: no replies are given, the id isn't the mock's own, it's that of
+a forbidden pattern, or its count allows no calls or its loop no rounds. One that has only become
+full, or too late, still accepts replies, which are left over.
+
+**To expect a call whose reply isn't known yet,** give it `ending: :pass_on`. Without that,
+`expect_calls(pattern, [])` wants no calls, and so refuses the reply.
+
+```stet
+import me/doubles { Mock }
+
+test "the order that was placed is looked up once" {
+  var shop = Mock<Text, Int, Text>.new()
+  shop.expect_calls("place", [42])
+  lookup = shop.expect_calls("lookup", [], ending: :pass_on)
+
+  order = shop.call("place", doubles.equal)
+  shop.add_replies(lookup, [order])
+  expect shop.verify() fails _
+  expect shop.call("lookup", doubles.equal) == 42
+  expect shop.report() == ""
+}
+```
+
+It wants one call, unless you give `times:`, and needs no real function if its reply is added first.
 
 ### Loops
 

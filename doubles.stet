@@ -73,6 +73,7 @@ pub type SetupError =
   | no_first_call
   | impossible_rounds
   | forbidden_pattern(Id)
+  | allows_no_calls(Id)
 
 SetupError is Shown {
   fn text(self) -> Text {
@@ -84,6 +85,7 @@ SetupError is Shown {
       :no_first_call => "a loop must begin with a step that needs a call"
       :impossible_rounds => "the least number of rounds is more than the most"
       :forbidden_pattern(id) => "{id} is forbidden, so it gives no replies"
+      :allows_no_calls(id) => "{id} allows no calls, so it gives no replies"
     }
   }
 }
@@ -199,7 +201,7 @@ pub fn Mock.expect_calls(
         not is_unworkable and @is_first_bad(id, after) and id.index >= @tallies.size
       :foreign_expectation(id) =>
         not is_unworkable and @is_first_bad(id, after) and id.index < @tallies.size
-      :no_first_call | :impossible_rounds | :forbidden_pattern(_) => false
+      :no_first_call | :impossible_rounds | :forbidden_pattern(_) | :allows_no_calls(_) => false
     }
   }
 
@@ -263,11 +265,12 @@ pub fn Mock.forbid(edit self, take pattern: Pattern) -> ignorable Id {
 }
 
 // Puts more replies on the end of the script of a stub, an expectation or a step. None is skipped,
-// even if the script had run out. Its ending and its count stay as they were.
+// even if the script had run out. Its ending and its count stay as they were, so one that was set
+// up to take no calls refuses them.
 pub fn Mock.add_replies(edit self, id: Id, take replies: List<Reply>) fails SetupError {
   spec is_given = not (old replies).is_empty()
 
-  claim succeeds == (is_given and (old self).holds(id) and not (old self).forbids(id))
+  claim succeeds == (is_given and (old self).holds(id) and (old self).may_reply(id))
   claim if fails error {
     identical(self, old self) and match error {
       :no_replies => not is_given
@@ -275,6 +278,8 @@ pub fn Mock.add_replies(edit self, id: Id, take replies: List<Reply>) fails Setu
       :foreign_expectation(bad) =>
         is_given and bad == id and id.index < @tallies.size and not @holds(id)
       :forbidden_pattern(bad) => is_given and bad == id and @holds(id) and @forbids(id)
+      :allows_no_calls(bad) =>
+        is_given and bad == id and @holds(id) and not @forbids(id) and not @may_reply(id)
       else => false
     }
   }
@@ -285,6 +290,7 @@ pub fn Mock.add_replies(edit self, id: Id, take replies: List<Reply>) fails Setu
   if replies.is_empty() { fail :no_replies }
   if not is_own(@tallies, id) { fail @error_for_bad(id) }
   if @tallies[id.index].kind is :forbidden { fail :forbidden_pattern(id) }
+  if @tallies[id.index].allows_no_calls() { fail :allows_no_calls(id) }
 
   @expectations[id.index].script.add(replies, answered: @tallies[id.index].calls)
 }
@@ -631,6 +637,11 @@ spec fn Mock.has_script(self, id: Id, replies: [Reply], times: Times, ending: En
 }
 
 spec fn Mock.forbids(self, id: Id) -> Bool { @tallies[id.index].kind is :forbidden }
+
+// Whether an expectation was set up so that it could take a call.
+spec fn Mock.may_reply(self, id: Id) -> Bool {
+  not @forbids(id) and not @tallies[id.index].allows_no_calls()
+}
 
 // Whether the only change since `before` is that one script has these replies on its end. It has
 // kept its place, so it skips no reply and gives none again.

@@ -159,7 +159,8 @@ spec fn is_mistake_in<Pattern: Owned, Reply: Owned + Copy>(
     :impossible_count => steps.any(step => step.times.is_impossible())
     :no_first_call => lacks_first_call(steps)
     :impossible_rounds => rounds.is_impossible()
-    :unknown_expectation(_) | :foreign_expectation(_) | :forbidden_pattern(_) => false
+    :unknown_expectation(_) | :foreign_expectation(_) => false
+    :forbidden_pattern(_) | :allows_no_calls(_) => false
   }
 }
 

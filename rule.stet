@@ -48,6 +48,11 @@ pub fn Tally.lacks_calls(self) -> Bool {
   @calls_in_round < @count.least and (@in_loop is none or @round > 0)
 }
 
+// This goes by how it was set up, and not by whether it has since become full or too late.
+pub fn Tally.allows_no_calls(self) -> Bool { @count.most == 0 or @allows_no_rounds() }
+
+fn Tally.allows_no_rounds(self) -> Bool { @in_loop is some(group) and group.rounds.most == 0 }
+
 // Whether what comes after this expectation needn't wait for it. A loop's last step also answers
 // for the number of rounds, so the loop is met when each of its steps is.
 pub fn is_met(tallies: [Tally], index: Size) -> Bool {

@@ -58,6 +58,8 @@ test "replies can be added, and a refusal can be matched and printed" {
   expect mock.add_replies(close, [1]) fails doubles.SetupError(error)
     and error == :forbidden_pattern(close)
     and "{error}" == "#2 is forbidden, so it gives no replies"
+  seek = mock.expect_calls("seek", [])
+  expect mock.add_replies(seek, [1]) fails :allows_no_calls(id) and id == seek
 }
 END
 stet test user.tests

@@ -189,6 +189,10 @@ fn Model.add_replies(edit self, named: Named, take replies: List<Int>) -> SetupE
   if replies.is_empty() { return :no_replies }
   if @mistake_in_id(named) is some(mistake) { return mistake }
   if @wishes[named.index].role is :forbidden { return :forbidden_pattern(named.id()) }
+  if @bounds(named.index).1 == 0 or @groups[named.index]?.most == 0 {
+    return :allows_no_calls(named.id())
+  }
+
   @additions.push(Addition { wish: named.index, calls: @calls(named.index), replies })
   none
 }
