@@ -62,4 +62,8 @@ test "replies can be added, and a refusal can be matched and printed" {
   expect mock.add_replies(seek, [1]) fails :allows_no_calls(id) and id == seek
 }
 END
-stet test user.tests
+
+# Each sample in README.md becomes a file of tests.
+awk '/^```/ { file = /^```stet/ ? "sample_" NR ".tests" : ""; next } file { print > file }' \
+  "$package/README.md"
+stet test user.tests sample_*.tests
