@@ -26,6 +26,7 @@ None.
     an early one.
 13. Adding replies changes no pattern, count, order, id, round or logged call, and no other script.
 14. Replies are never added to something that was set up to take no calls.
+15. No report, failure or id reveals what a value hides when it prints.
 
 ## Other rules
 - A call edits the mock that it's given, and the edit stays when the call fails. No call returns a

@@ -221,6 +221,40 @@ same position can't be told apart, and each accepts the other's id for it.
 
 A mock or an id can't be a `const`. To use one setup in several tests, build it in a function.
 
+### What's printed
+
+Reports and ids see only what's printed, and never reveal what a value hides. **A `Url` prints
+without its path and query.** So a report shows posts to /charge and /refund alike, and a mock that
+holds one accepts another mock's id for the other, at the same position. To print addresses whole,
+give your calls their own text, and your patterns too if they're of another type:
+
+```stet
+import me/doubles { Mock }
+
+type Call = get(Url) | post(Url)
+
+Call is Shown {
+  fn text(self) -> Text {
+    match self {
+      :get(url) => "get({Str(url)})"
+      :post(url) => "post({Str(url)})"
+    }
+  }
+}
+
+test "the report tells a refund from a charge" {
+  var web = Mock<Call, Int, Call>.new()
+  web.expect_calls(:post("https://shop.example/charge"), [200])
+  expect web.call(:post("https://shop.example/refund"), doubles.equal) fails _
+
+  lines = web.report().lines()
+  expect lines[0] == "call 1, post(https://shop.example/refund), was unexpected"
+  expect lines[2] == "#1 post(https://shop.example/charge) wanted 1 call, and got 0"
+}
+```
+
+Have `text` return a `Text`, since a `LogLine` cuts long values short.
+
 ### The matching rule
 
 1. If a forbidden pattern matches the call, it's unexpected.
