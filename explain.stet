@@ -91,6 +91,9 @@ fn Mock.explain(self, problem: Problem) -> Text {
 
 // This failure may end the test before it verifies, so it also says what could have come instead.
 fn Mock.failure_of_last_call(self) -> UnexpectedCall {
+  // Code may swallow thousands of these, and printing is slow, so only the call is printed anew.
+  claim as_written.calls.size <= 1
+
   var explanation = @explain_unexpected(@log.size - 1)
   for index, awaited in order.awaited(@tallies) {
     if awaited is none and not is_met(@tallies, index) {

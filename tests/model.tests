@@ -423,7 +423,16 @@ fn Model.explain(edit self, call: Letter, refusals: [Refusal]) -> Text {
   }
 
   @explanations.push(text)
-  for index in @due() { text.add("\n  the mock is waiting for {@label(index)}") }
+  var unnamed = 0
+  for index in @due() {
+    if @due().count(other => other < index) < 5 {
+      text.add("\n  the mock is waiting for {@label(index)}")
+    } else {
+      unnamed += 1
+    }
+  }
+
+  if unnamed > 0 { text.add("\n  and is waiting for {unnamed} more") }
 
   text
 }
@@ -776,6 +785,28 @@ test "the runs with loops include plenty that pass after going round, and each k
   for words in ["in a round", "its loop allows", "the loop from", "in round 2, and got"] {
     expect reports.count(report => report.contains(words)) >= 5
   }
+}
+
+// The other runs are mostly in sequence, so they seldom wait for more than five at once.
+test "a mock that's waiting for many at once agrees with the model" (seed: u64) {
+  set_time_limit(120s)
+  var rng = random.new(seed), mock = Subject.new(), model = Model {}
+  while model.due().size < 8 {
+    wish = Wish { ..draw_step(edit rng, model.wishes.size), is_next: rng.below(4) == 0 }
+    if rng.below(3) == 0 {
+      var group = draw_loop(edit rng, model.wishes)
+      if not group.steps.is_empty() { group.steps[0] = wish }
+      add_loop_to_both(edit mock, edit model, group)
+    } else {
+      add_to_both(edit mock, edit model, wish)
+    }
+  }
+
+  for _ in 0..20 {
+    call_both(edit mock, edit model, Letter.all[rng.below(2)], :absent)
+  }
+
+  expect mock.report() == model.report()
 }
 
 test "a mock that's given more replies agrees with the model" (seed: u64, has_loops: Bool) {
