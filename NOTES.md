@@ -16,7 +16,8 @@ None.
 7. A mock holds just what the test asked for. No setup call loses or changes a pattern, a reply, a
    count, an ending or an order. A loop is added whole or not at all.
 8. An explanation is true, and every problem and reason is either spelled out or counted, exactly
-   once. `log` and `problems` hold them all, and `calls` and `calls_to` leave out no call.
+   once. So, in a failure, is all that the mock is waiting for. `log` and `problems` hold every
+   reason and problem, and `calls` and `calls_to` leave out no call.
 9. An id never stands for an expectation whose pattern prints differently, and a mock and its copies
    always accept the ids given before they were copied.
 10. No round begins, and nothing that follows a loop takes a call, while one of its rounds is
@@ -63,9 +64,7 @@ None.
 - A loop that's short of rounds and also has an unfinished one is reported for the unfinished round.
 - The two reasons in a shortened explanation come in the order that their expectations were added.
   The line that counts waiting expectations comes after the last expectation that's listed.
-- A call that's too early is told of an expectation that isn't itself waiting. Its failure, like any
-  unexpected call's, also names each one that's short of calls and isn't waiting for another, and
-  one step for each such loop.
+- A call that's too early is told of an expectation that isn't itself waiting.
 - Reports number calls and expectations from 1. `Id.index` and a problem's index start at 0. Rounds
   start at 1, in reports and as data.
 - A call or a pattern that's text or a Char is quoted and escaped, as it would be inside a variant.

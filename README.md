@@ -291,6 +291,10 @@ call is listed. So one repeated call in a sequence of 200 steps gives this, and 
     #52 "read" wanted 1 call, and got 0
     148 more expectations got no calls, and were waiting for earlier ones
 
+A call's failure ends with what the mock is waiting for: each expectation or loop that isn't met, and
+isn't itself waiting for another. Of more than five, it names the five that were added first, and
+ends `and is waiting for N more`. A loop counts as one, and the report lists them all.
+
 ## Spies
 
 A `Spy` needs no patterns. It runs the real function, passes on its reply or failure, and records

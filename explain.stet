@@ -94,14 +94,20 @@ fn Mock.failure_of_last_call(self) -> UnexpectedCall {
   // Code may swallow thousands of these, and printing is slow, so only the call is printed anew.
   claim as_written.calls.size <= 1
 
-  var explanation = @explain_unexpected(@log.size - 1)
+  var unmet = List<Size>()
   for index, awaited in order.awaited(@tallies) {
-    if awaited is none and not is_met(@tallies, index) {
-      due = id_at(@tallies, rule.due_for(@tallies, index))
-      explanation.add("\n  the mock is waiting for {@label(due)}")
-    }
+    if awaited is none and not is_met(@tallies, index) { unmet.push(index) }
   }
 
+  var explanation = @explain_unexpected(@log.size - 1)
+  named = unmet.first_items(most_spelled_out)
+  for index in named {
+    due = id_at(@tallies, rule.due_for(@tallies, index))
+    explanation.add("\n  the mock is waiting for {@label(due)}")
+  }
+
+  left_out = unmet.size - named.size
+  if left_out > 0 { explanation.add("\n  and is waiting for {left_out} more") }
   UnexpectedCall { explanation }
 }
 
@@ -176,4 +182,4 @@ fn Mock.explain_refusal(self, refusal: Refusal) -> Text {
   }
 }
 
-fn Mock.label(self, id: Id) -> Text { "{id} {as_written([@expectations[id.index].pattern])}" }
+fn Mock.label(self, id: Id) -> Text { "{id} {@tallies[id.index].printed.value}" }

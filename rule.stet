@@ -28,7 +28,7 @@ pub table Kind | strictness: Int {
 // A loop's steps are the expectations from `first` to `last`, and each comes after the one before.
 pub data Loop { first: Size, last: Size, rounds: Count }
 
-// What the rule knows about an expectation. `printed` is its pattern, which only goes into ids.
+// What the rule knows about an expectation. `printed` is its pattern, for ids and explanations.
 // Each step of a loop has the number of the loop's latest round, which is 0 until one begins. For
 // any other expectation it stays 0, and `calls_in_round` is all of its calls. Every call
 // passes over all the tallies, so the loop is shared to keep them small.

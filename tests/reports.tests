@@ -136,7 +136,7 @@ test "a long explanation spells out or counts everything" {
     charge = gateway.expect_calls(:exactly(:charge(step)), [:ok])
     gateway.expect_calls(:exactly(:balance), [:ok], after: [charge])
     charge_label = "{charge} exactly(charge({step}))"
-    waiting.add("\n  the mock is waiting for {charge_label}")
+    if step < 5 { waiting.add("\n  the mock is waiting for {charge_label}") }
     shortfalls.add("\n{charge_label} wanted 1 call, and got 0")
   }
 
@@ -146,7 +146,7 @@ test "a long explanation spells out or counts everything" {
       and 199 more matched it, but couldn't take it
     """
   expect gateway.call(:balance, matches) fails UnexpectedCall(failure)
-    and "{failure}" == unexpected + waiting
+    and "{failure}" == "{unexpected}{waiting}\n  and is waiting for 195 more"
   report = """
     {unexpected}{shortfalls}
     200 more expectations got no calls, and were waiting for earlier ones
