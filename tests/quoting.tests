@@ -1,6 +1,7 @@
 // Stet quotes text that's inside a variant, but not text that's printed by itself. An explanation
-// has to quote both, wherever it names a call or a pattern.
+// has to quote both, wherever it names a call or a pattern, and escape what can't be seen.
 import doubles { Mock, Times, UnexpectedCall }
+import doubles/args { Value, Wording }
 
 type Which = Int where 0 <= it <= 2
 type Step = stub(Which) | next(Which, Times) | forbid(Which) | call(Which)
@@ -47,4 +48,56 @@ fn line_counts(said: [Text]) -> List<Int> { said.map(text => text.count("\n")) }
 test "no text adds a line to an explanation" (texts: [Text; 3], steps: List<Step>) {
   numbers = texts.map(text => texts.find(text) else panic("it's one of them"))
   expect line_counts(said_about(texts, steps)) == line_counts(said_about(numbers, steps))
+}
+
+test "a no-break space doesn't look like a plain one" {
+  [failure, report] = said_about<Text>(["1 000", "1\u{a0}000"], [:next(0, :exactly(1)), :call(1)])
+    else panic("the call should fail")
+  expect failure.lines() == [
+    `call 1, "1\u{a0}000", was unexpected`,
+    `  no pattern matched it`,
+    `  the mock is waiting for #1 "1 000"`,
+  ]
+  expect report.ends_with(`  1. "1\u{a0}000" was unexpected`)
+}
+
+// How a report prints a pattern.
+fn in_report<T: Owned + Copy + Shown + Equal>(pattern: T) -> Text {
+  said_about([pattern], [:next(0, :exactly(1))])[0]
+    .trim_prefix("#1 ")
+    .trim_suffix(" wanted 1 call, and got 0\nthere were no calls")
+}
+
+// A type whose own wording is just these words, with nothing quoted.
+type Worded { words: Text }
+
+Worded is Shown {
+  fn text(self) -> Text { @words }
+}
+
+test "a zero-width space shows alone, in a variant, in a predicate and in a type's own wording" {
+  text: Text = "a\u{200b}"
+  expect in_report(text) == `"a\u{200b}"`
+  expect in_report<Char>('\u{200b}') == `'\u{200b}'`
+  expect in_report(InVariant.holding(text)) == `holding("a\u{200b}")`
+  expect in_report(Wording.contains(text)) == `contains("a\u{200b}")`
+  expect in_report<Value<Text>>(:one_of([text])) == `one_of(["a\u{200b}"])`
+  expect in_report(Worded { words: text }) == `a\u{200b}`
+}
+
+test "text that spells out an escape doesn't print like the character" {
+  expect in_report<Text>(`\u{a0}`) == `"\\u{a0}"`
+  expect in_report<Text>("\u{a0}") == `"\u{a0}"`
+}
+
+test "letters of any script are left as they are" {
+  expect in_report<Text>("é") == `"é"`
+  expect in_report<Text>("茶") == `"茶"`
+}
+
+test "an id goes by its pattern's text before that's escaped" {
+  var one = Mock<Int, Int, Worded>.new(), other = Mock<Int, Int, Worded>.new()
+  id = one.stub(Worded { words: "\u{a0}" }, [0])
+  other.stub(Worded { words: `\u{a0}` }, [0])
+  expect other.add_replies(id, [1]) fails :foreign_expectation(_)
 }
