@@ -101,3 +101,45 @@ test "an id goes by its pattern's text before that's escaped" {
   other.stub(Worded { words: `\u{a0}` }, [0])
   expect other.add_replies(id, [1]) fails :foreign_expectation(_)
 }
+
+// The first and last of each run of characters that README.md says are escaped.
+const escaped_runs: List<(Int, Int)> = [
+  (0x7f, 0xa0),
+  (0xad, 0xad),
+  (0x2000, 0x200f),
+  (0x2028, 0x202f),
+  (0x205f, 0x206f),
+  (0x3000, 0x3000),
+  (0xfeff, 0xfeff),
+]
+
+fn spelled(char: Char) -> Text {
+  code = Int(char)
+  is_escaped = escaped_runs.any(((first, last)) => first <= code <= last)
+  if is_escaped { `\u{` + code.to_radix(16) + `}` } else { "{char}" }
+}
+
+test "of all the characters, just the listed ones are escaped" {
+  set_time_limit(120s)
+  for start in 0..0x110000 by 0x1000 {
+    chars = List.filled_by(0x1000, at => u32(start + at)).filter_map(code => Char.of(code))
+    words = chars.map(char => "{char}").join("")
+    expect in_report(Worded { words }) == chars.map(spelled).join("")
+  }
+}
+
+// Generated text seldom has a character that's escaped, so each of these has one in its middle.
+data Hiding { before: Text, run: u8, offset: u8, after: Text }
+
+fn Hiding.words(self) -> Text {
+  (first, last) = escaped_runs[Int(@run) % escaped_runs.size]
+  hidden = Char.of(u32(first + Int(@offset) % (last - first + 1))) else panic("it's in a run")
+  "{@before}{hidden}{@after}"
+}
+
+test "any wording is escaped wherever it's named" (texts: [Hiding; 3], steps: List<Step>) {
+  // The numbers keep two that are spelled alike from matching each other.
+  raw = List.filled_by(3, at => Worded { words: "{texts[at].words()}{at}" })
+  escaped = raw.map(value => Worded { words: value.words.char_list().map(spelled).join("") })
+  expect said_about(raw, steps) == said_about(escaped, steps)
+}
