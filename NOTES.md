@@ -54,8 +54,9 @@ None.
   even if its loop allows no rounds.
 - A step with `times: :whole_script` wants one call in every round for each reply that it was set up
   with.
-- Ids compare patterns as a report prints them. So two Sets that are equal, but in different orders,
-  give different ids, and the mocks that hold them aren't equal.
+- Ids compare patterns as a report prints them, but before it escapes what's hard to see. Two Sets
+  that are equal, but in different orders, give different ids, and the mocks that hold them aren't
+  equal.
 - An unexpected call gets one reason from each expectation of the strictest kind that matched it.
   Being forbidden comes before being full, and that before being out of order. If the rule did pick
   an expectation, and there was no real function to pass the call to, that's the only reason given.
@@ -68,5 +69,7 @@ None.
 - Reports number calls and expectations from 1. `Id.index` and a problem's index start at 0. Rounds
   start at 1, in reports and as data.
 - A call or a pattern that's text or a Char is quoted and escaped, as it would be inside a variant.
-  A type with its own `Shown` text is printed as it chooses, line breaks included.
+  A type with its own `Shown` text is printed as it chooses, line breaks included, apart from the
+  characters that README.md says are escaped. Its backslashes aren't doubled, and what it has already
+  escaped its own way, as a `LogLine` does with `\x7f`, stays so.
 - Reports leave out replies, so that a reply type needn't be printable.

@@ -255,6 +255,11 @@ test "the report tells a refund from a charge" {
 
 Have `text` return a `Text`, since a `LogLine` cuts long values short.
 
+Wherever a report or a failure prints a call or a pattern, even by a type's own text, it escapes
+these characters, which are hard to see: U+007F to U+00A0, U+00AD, U+2000 to U+200F, U+2028 to
+U+202F, U+205F to U+206F, U+3000 and U+FEFF. So "1 000" with a no-break space is `"1\u{a0}000"`.
+**Other characters may still look alike,** such as a Latin and a Cyrillic "a".
+
 ### The matching rule
 
 1. If a forbidden pattern matches the call, it's unexpected.

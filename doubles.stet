@@ -7,7 +7,7 @@ part explain, loops, proofs/batches, proofs/replies
 
 import ./count { Count, calls_text, count_for, rounds_text }
 import ./order { comes_before, is_ready, points_backward }
-import ./quoting { as_written }
+import ./quoting { as_written, escaped }
 import ./looping { first_of, last_of }
 import ./rule { Assignment, Kind, Loop, Tally, id_at, is_met, is_own }
 import ./script { Script }

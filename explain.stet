@@ -25,7 +25,7 @@ pub fn Mock.report(self) -> Text {
   for index, entry in @log {
     var fate = if entry.expectation() is some(id) { "went to {id}" } else { "was unexpected" }
     if entry.round is some(round) { fate.add(" in round {round}") }
-    lines.push("  {index + 1}. {as_written([entry.call])} {fate}")
+    lines.push("  {index + 1}. {entry.call_text()} {fate}")
   }
 
   lines.join("\n")
@@ -115,7 +115,7 @@ fn Mock.explain_unexpected(self, index: Int) -> Text {
   entry = @log[index]
   :unexpected(refusals) = entry.outcome else panic("only an unexpected call is explained")
 
-  var text = "call {index + 1}, {as_written([entry.call])}, was unexpected"
+  var text = "call {index + 1}, {entry.call_text()}, was unexpected"
   if refusals.is_empty() { text.add("\n  no pattern matched it") }
   chosen = reasons_to_give(refusals)
   for at in chosen {
@@ -182,4 +182,8 @@ fn Mock.explain_refusal(self, refusal: Refusal) -> Text {
   }
 }
 
-fn Mock.label(self, id: Id) -> Text { "{id} {@tallies[id.index].printed.value}" }
+fn Mock.label(self, id: Id) -> Text { "{id} {escaped(@tallies[id.index].printed)}" }
+
+fn Entry.call_text<Call: Owned + Copy + Shown, Reply: Owned>(self) -> Text {
+  escaped(as_written([@call]))
+}
