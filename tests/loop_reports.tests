@@ -115,3 +115,31 @@ test "among many reasons, having no more rounds counts as being full" {
     "and 5 more matched it, but couldn't take it",
   ]
 }
+
+test "a step of a loop that allows no rounds says so, before, at and after its place in a sequence" {
+  var mock = Subject.new()
+  mock.expect_next("open", [1])
+  mock.expect_next_loop(steps(["a", "b"]), each(:exactly(0), :at_most(0), :between(0, 0)))
+  mock.expect_next("close", [2])
+  for calls in ["b", "b open b", "b open b close b"] {
+    expect reasons(mock, calls) == [`#3 "b" matched it, but its loop allows no more than 0 rounds`]
+  }
+
+  expect send(edit mock, "b open b close b") == [none, 1, none, 2, none]
+}
+
+test "allowing no rounds comes before a step's own count" {
+  var mock = Subject.new()
+  mock.expect_loop([Step("a", [0]), Step("b", [0], times: :exactly(0))], :exactly(0))
+  expect reasons(mock, "b") == [`#2 "b" matched it, but its loop allows no more than 0 rounds`]
+}
+
+test "among many reasons, any step of a loop that allows no rounds counts as being full" {
+  var mock = loops_after_reset(5, :exactly(0))
+  mock.expect_next("b", [0])
+  expect reasons(mock, "b") == [
+    `#11 "b" matched it, but its loop allows no more than 0 rounds`,
+    `#12 "b" matched it, but had to wait for #1 "reset"`,
+    "and 4 more matched it, but couldn't take it",
+  ]
+}
