@@ -350,7 +350,7 @@ spec fn is_true(refusal: Refusal, tallies: [Tally]) -> Bool {
 
 // Whether one expectation has to wait for a call to another, which is due. That may be short of
 // calls, or begin a loop that's short of rounds. Within a loop, the first step waits for an
-// unfinished round, and the others wait for the first round to begin.
+// unfinished round, and the others wait for the first round, if it's allowed to begin.
 spec fn waits_for(tallies: [Tally], index: Int, due: Size) -> Bool {
   last = last_of(tallies, due)
   0 <= index < tallies.size
@@ -366,6 +366,7 @@ spec fn waits_for(tallies: [Tally], index: Int, due: Size) -> Bool {
       or (first_of(tallies, index) == due
         and due < index
         and tallies[index].round == 0
+        and not has_begun_all(tallies[due])
         and is_ready(tallies, index)))
 }
 

@@ -400,6 +400,9 @@ fn Model.explain(edit self, call: Letter, refusals: [Refusal]) -> Text {
   for refusal in refusals {
     index = refusal.expectation.index
     expect @obstacles(index).has(refusal.obstacle)
+
+    // Whatever the rules for reasons say, a call is only told to wait for one that could come now.
+    if refusal.obstacle is :too_early(awaited) { expect @is_open(awaited.index) }
     if not is_spelled_out(refusal, refusals) {
       left_out += 1
       continue
@@ -425,6 +428,7 @@ fn Model.explain(edit self, call: Letter, refusals: [Refusal]) -> Text {
   @explanations.push(text)
   var unnamed = 0
   for index in @due() {
+    expect @is_open(index)
     if @due().count(other => other < index) < 5 {
       text.add("\n  the mock is waiting for {@label(index)}")
     } else {
