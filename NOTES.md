@@ -60,8 +60,9 @@ None.
 - An unexpected call gets one reason from each expectation of the strictest kind that matched it.
   Being forbidden comes before being full, and that before being out of order. If the rule did pick
   an expectation, and there was no real function to pass the call to, that's the only reason given.
-- A step of a loop that was skipped is too late once something after the loop has taken a call. It
-  isn't told to wait for the first step, which can no longer come.
+- Every step of a loop that allows no rounds gives that as its reason, whatever else is true.
+- A step of any other loop that was skipped is too late once something after the loop has taken a
+  call. It isn't told to wait for the first step, which can no longer come.
 - A loop that's short of rounds and also has an unfinished one is reported for the unfinished round.
 - The two reasons in a shortened explanation come in the order that their expectations were added.
   The line that counts waiting expectations comes after the last expectation that's listed.

@@ -283,7 +283,7 @@ A call looks at every expectation. A million calls to ten stubs take about 0.1 s
 A call with more than five reasons is given at most two: that of the last-added expectation that's
 full or too late, and that of the first-added with any other reason. In a sequence, those are the
 steps on either side of the slip. The rest are counted, and `log` still has them all. A first step
-whose loop allows no more rounds counts as full.
+whose loop allows no more rounds counts as full, and so does every step of a loop that allows none.
 
 If more than five expectations are short of calls and waiting for another, one line counts them, and
 `problems` still has them all. A loop counts as one. Every unexpected call is explained, and every

@@ -124,7 +124,8 @@ pub fn is_own(tallies: [Tally], id: Id) -> Bool {
 // Why an expectation didn't take a call that it matched. A call is too early while the named
 // expectation is short of calls, and too late once the named one has taken a call.
 // `no_real_function` is for a script that passes the call on, when the caller gave it nothing to
-// pass it to. `no_more_rounds` is for the first step of a loop that has begun all that it allows.
+// pass it to. `no_more_rounds` is for the first step of a loop that has begun all that it allows,
+// and for every step of one that allows none.
 pub type Obstacle =
   | forbidden
   | full
@@ -167,6 +168,7 @@ pub fn decide(tallies: [Tally], matched: [Bool]) -> Decision {
   proved require matched.size == tallies.size
     and points_backward(tallies)
     and are_loops_whole(tallies)
+    and looping.are_within_counts(tallies)
   claim match result {
     :assign(to) => is_own(tallies, to.id)
       and is_taker(tallies, matched, to.id.index)
@@ -232,6 +234,7 @@ fn strictest_match(tallies: [Tally], matched: [Bool]) -> Kind {
 fn obstacle_to(tallies: [Tally], index: Size, awaited: Size?, overtaker: Size?) -> Obstacle? {
   tally = tallies[index]
   if tally.kind is :forbidden { return :forbidden }
+  if tally.allows_no_rounds() { return :no_more_rounds }
   if tally.is_full() { return :full }
   if awaited is some(earlier) { return :too_early(id_at(tallies, due_for(tallies, earlier))) }
   if overtaker is some(later) { return :too_late(id_at(tallies, later)) }
@@ -338,7 +341,8 @@ spec fn is_true(refusal: Refusal, tallies: [Tally]) -> Bool {
     :full => not is_first_step(tallies, index)
       and tallies[index].count.most is some(most)
       and tallies[index].calls_in_round >= most
-    :no_more_rounds => is_first_step(tallies, index) and has_begun_all(tallies[index])
+    :no_more_rounds =>
+      has_begun_all(tallies[index]) and (is_first_step(tallies, index) or tallies[index].round == 0)
     :too_early(earlier) => is_own(tallies, earlier) and waits_for(tallies, index, earlier.index)
     :too_late(later) => {
       closed = if is_first_step(tallies, index) { last_of(tallies, index) } else { index }

@@ -343,6 +343,7 @@ fn Model.due(self) -> List<Int> {
 fn Model.obstacles(self, index: Int) -> List<Obstacle> {
   if @wishes[index].role is :forbidden { return [:forbidden] }
   if @is_open(index) { return [:no_real_function] }
+  if @groups[index]?.most == 0 { return [:no_more_rounds] }
   steps = @whole(index)
   if @groups[index] is some(group) and index == steps[0] {
     if @begun(index) == group.most { return [:no_more_rounds] }
