@@ -327,7 +327,8 @@ test "each word is measured once" {
   names the first bad one.
 - `add_replies` puts the given replies on the end of one script, and changes nothing else in the
   mock. It fails exactly when "Adding replies" says, with the first error that applies, and then
-  changes nothing.
+  changes nothing. Whether an expectation or a step allows calls goes by the `times:` and `rounds:`
+  that you gave, whatever calls have been made since.
 - A mock takes an id as its own exactly when "Ids" says, and goes on doing so, whatever is added or
   called. Setup, `log` and `problems` all give the same id for an expectation, and it's the mock's
   own.
@@ -367,11 +368,14 @@ These are only tested:
   they rule out both.
 - The words of a setup error.
 - The words of a report and of a failure: that they spell out what was picked and count the rest,
-  name all that the mock is waiting for, and quote text.
+  name or count all that the mock is waiting for, quote text, escape what's hard to see, and keep
+  an address's path and query hidden.
+- That whatever a call is told to wait for could really come next.
 - The order of problems and of reasons, and which reason is given when several are true. Picking the
   first-added and the last-added reason relies on that order.
 - Which error a loop gets when it has several mistakes.
-- That a late round costs no more than an early one.
+- That a late round costs no more than an early one, and that a thousand failures among a thousand
+  long patterns take seconds at most.
 - How a pattern is printed for its id, so that different texts give different ids.
 - The predicates in `args`, and `equal`.
 
