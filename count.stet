@@ -93,3 +93,7 @@ pub spec fn Count.stands_for(self, times: Times, script_steps: Int) -> Bool {
 pub spec fn Count.holds(self, number: Int) -> Bool {
   number >= @least and if @most is some(most) { number <= most }
 }
+
+pub spec fn Count.goes_above_zero(self) -> Bool {
+  if @most is some(most) { most > 0 }
+}

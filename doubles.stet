@@ -640,7 +640,10 @@ spec fn Mock.forbids(self, id: Id) -> Bool { @tallies[id.index].kind is :forbidd
 
 // Whether an expectation was set up so that it could take a call.
 spec fn Mock.may_reply(self, id: Id) -> Bool {
-  not @forbids(id) and not @tallies[id.index].allows_no_calls()
+  tally = @tallies[id.index]
+  not @forbids(id)
+    and tally.count.goes_above_zero()
+    and if tally.in_loop is some(group) { group.rounds.goes_above_zero() }
 }
 
 // Whether the only change since `before` is that one script has these replies on its end. It has
