@@ -71,6 +71,6 @@ None.
   start at 1, in reports and as data.
 - A call or a pattern that's text or a Char is quoted and escaped, as it would be inside a variant.
   A type with its own `Shown` text is printed as it chooses, line breaks included, apart from the
-  characters that README.md says are escaped. Its backslashes aren't doubled, and what it has already
-  escaped its own way, as a `LogLine` does with `\x7f`, stays so.
+  characters that README.md says are escaped. Its backslashes aren't doubled, and what it has
+  already escaped its own way, as a `LogLine` does with `\x7f`, stays so.
 - Reports leave out replies, so that a reply type needn't be printable.

@@ -296,9 +296,9 @@ call is listed. So one repeated call in a sequence of 200 steps gives this, and 
     #52 "read" wanted 1 call, and got 0
     148 more expectations got no calls, and were waiting for earlier ones
 
-A call's failure ends with what the mock is waiting for: each expectation or loop that isn't met, and
-isn't itself waiting for another. Of more than five, it names the five that were added first, and
-ends `and is waiting for N more`. A loop counts as one, and the report lists them all.
+A call's failure ends with what the mock is waiting for: each expectation or loop that isn't met,
+and isn't itself waiting for another. Of more than five, it names the five that were added first,
+and ends `and is waiting for N more`. A loop counts as one, and the report lists them all.
 
 ## Spies
 
@@ -327,8 +327,8 @@ test "each word is measured once" {
   names the first bad one.
 - `add_replies` puts the given replies on the end of one script, and changes nothing else in the
   mock. It fails exactly when "Adding replies" says, with the first error that applies, and then
-  changes nothing. Whether an expectation or a step allows calls goes by the `times:` and `rounds:`
-  that you gave, whatever calls have been made since.
+  changes nothing. Whether an expectation or a step allows calls goes by the `times:` and
+  `rounds:` that you gave, whatever calls have been made since.
 - A mock takes an id as its own exactly when "Ids" says, and goes on doing so, whatever is added or
   called. Setup, `log` and `problems` all give the same id for an expectation, and it's the mock's
   own.
