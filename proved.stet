@@ -230,6 +230,7 @@ pub fn skips_no_reply(
       :add(to, more) => {
         mock.add_replies(to, more) catch _ { continue }
         if to == id { script.extend(more) }
+        prove mock.is_at(id, script, ending, next)  // This spares the proof a long search.
       }
       :call(call) => {
         spec before = mock
