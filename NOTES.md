@@ -6,28 +6,26 @@ None.
 ## Rules that must always hold
 1. Verification passes exactly when every expectation and every loop is met, in any required order,
    and no call was unexpected. Code that swallows a call's failure can't hide it.
-2. Each call goes to at most one expectation, by the one rule in README.md, and stays there.
+2. Each call goes to at most one expectation, by the one rule in README.md. Neither its expectation
+   nor its round ever changes.
 3. An unexpected call is logged, uses up no reply, begins no round and counts toward nothing.
 4. No call gets through too often, too early or too late, or when it's forbidden, and no stub
-   covers for one that does.
+   covers for one that does. So while a loop has an unfinished round, no other round begins, and
+   nothing that follows the loop takes a call. Once something that follows it has taken a call, the
+   loop takes no more.
 5. Replies come in the order that they were scripted, and none is skipped. A step's replies run on
    from round to round. Added replies aren't skipped either, even if the script had run out.
 6. A spy calls the real function once for each call, and passes on its reply or failure unchanged.
 7. A mock holds just what the test asked for. No setup call loses or changes a pattern, a reply, a
-   count, an ending or an order. A loop is added whole or not at all.
+   count, an ending, an order, an id, a round or a logged call. A loop is added whole or not at all.
+   Added replies go to one script alone, and never to one that was set up to take no calls.
 8. An explanation is true, and every problem and reason is either spelled out or counted, exactly
    once. So, in a failure, is all that the mock is waiting for. `log` and `problems` hold every
    reason and problem, and `calls` and `calls_to` leave out no call.
 9. An id never stands for an expectation whose pattern prints differently, and a mock and its copies
    always accept the ids given before they were copied.
-10. No round begins, and nothing that follows a loop takes a call, while one of its rounds is
-    unfinished. Once something that follows it has taken a call, the loop takes no more.
-11. A call's round never changes.
-12. Loops change nothing for a mock that has none, and a call costs no more in a late round than in
-    an early one.
-13. Adding replies changes no pattern, count, order, id, round or logged call, and no other script.
-14. Replies are never added to something that was set up to take no calls.
-15. No report, failure or id reveals what a value hides when it prints.
+10. A call costs no more in a late round than in an early one.
+11. No report, failure or id reveals what a value hides when it prints.
 
 ## Other rules
 - A call edits the mock that it's given, and the edit stays when the call fails. No call returns a
