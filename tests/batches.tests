@@ -18,6 +18,14 @@ pub fn send(edit mock: Subject, calls: Str) -> ignorable List<Int?> {
   replies
 }
 
+// Makes each call with a real function that returns 99, and counts the times that it runs.
+pub fn send_through(edit mock: Subject, calls: Str, edit runs: Int) -> List<Int> {
+  calls.words().map(call => mock.call_through(call, doubles.equal, _ => {
+    runs += 1
+    99
+  }))
+}
+
 // "connect", then a loop of "begin", "write" (at least one call) and "commit", then "close".
 pub fn database() -> Subject {
   var mock = Subject.new()

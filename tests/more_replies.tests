@@ -1,13 +1,5 @@
 import doubles { Ending, Id, Step, Times }
-import ./batches { Subject, reasons, send, steps }
-
-// Makes each call with a real function that returns 99, and counts the times that it runs.
-fn send_through(edit mock: Subject, calls: Str, edit runs: Int) -> List<Int> {
-  calls.words().map(call => mock.call_through(call, doubles.equal, _ => {
-    runs += 1
-    99
-  }))
-}
+import ./batches { Subject, reasons, send, send_through, steps }
 
 test "a stub gives the rest of its replies, and then the added ones" {
   var mock = Subject.new()
@@ -126,6 +118,21 @@ test "a stub that has been passing calls on gives the added replies, and then pa
   mock.add_replies(id, [1, 2])
   expect send_through(edit mock, "a a a", edit runs) == [1, 2, 99]
   expect runs == 3
+}
+
+test "a stub that has been passing calls on needs no real function for the added replies" {
+  var mock = Subject.new(), runs = 0
+  id = mock.stub("a", [1], ending: :pass_on)
+  expect send_through(edit mock, "a a a", edit runs) == [1, 99, 99]
+  mock.add_replies(id, [2, 3])
+  expect send(edit mock, "a a") == [2, 3]
+  expect mock.report() == ""
+
+  expect send(edit mock, "a") == [none]
+  expect mock.report().lines().first_items(2) == [
+    `call 6, "a", was unexpected`,
+    `  #1 "a" matched it, but passes it on, which takes call_through and a real function`,
+  ]
 }
 
 test "a step that ran out in an earlier round skips none of the added replies" {

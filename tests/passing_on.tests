@@ -1,4 +1,5 @@
 import doubles { Refusal, UnexpectedCall }
+import ./batches { Subject }
 import ./shop { Call, Gateway, Reply, matches, send }
 
 data NoSuchCharge {}
@@ -70,4 +71,24 @@ test "a call that only lacks a real function isn't blamed on an expectation that
   expect send(edit gateway, [:balance, :balance]) == [:busy, none]
   expect gateway.log[1].outcome
     == :unexpected([Refusal { expectation: rest, obstacle: :no_real_function }])
+}
+
+fn through_both(edit outer: Subject, edit inner: Subject, call: Str) -> Int {
+  outer.call_through(call, doubles.equal, passed => inner.call(passed, doubles.equal))
+}
+
+test "a mock can pass calls on to another, whose failure isn't the outer mock's problem" {
+  var outer = Subject.new(), inner = Subject.new()
+  outer.expect_calls("a", [1], times: :exactly(3), ending: :pass_on)
+  inner.expect_calls("a", [2])
+  expect through_both(edit outer, edit inner, "a") == 1
+  expect through_both(edit outer, edit inner, "a") == 2
+
+  words = """
+    call 2, "a", was unexpected
+      #1 "a" matched it, but allows no more than 1 call
+    """
+  expect through_both(edit outer, edit inner, "a") fails failure and "{failure}" == words
+  expect outer.verify() succeeds
+  expect inner.verify() fails _
 }

@@ -1,4 +1,5 @@
 import doubles { Spy }
+import ./batches { Subject }
 
 data Overdrawn { short_by: Int }
 
@@ -21,4 +22,21 @@ test "a spy can watch a function that has no arguments or result, and uses a por
   var spy = Spy<(), ()>.new()
   spy.call((), _ => Log.line("rung"))
   expect spy.log.size == 1 and Log.line.calls.size == 1
+}
+
+test "a spy can watch a mock, and passes on its failure" {
+  var spy = Spy<Text, Int>.new(), mock = Subject.new()
+  mock.expect_calls("a", [1])
+  words = """
+    call 1, "x", was unexpected
+      no pattern matched it
+      the mock is waiting for #1 "a"
+    """
+  expect spy.call("x", call => mock.call(call, doubles.equal)) fails failure
+    and "{failure}" == words
+  expect spy.call("a", call => mock.call(call, doubles.equal)) == 1
+
+  expect spy.calls() == ["x", "a"] and mock.calls() == ["x", "a"]
+  expect spy.log.map(recording => recording.observed) == [:failed, :returned(1)]
+  expect mock.problems() == [:unexpected_call(0)]
 }
