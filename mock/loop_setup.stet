@@ -1,4 +1,4 @@
-// A loop is a group of expectations that repeats, round after round.
+// Adding a loop to a mock. A loop is a group of expectations that repeats, round after round.
 
 part of doubles
 
@@ -21,6 +21,20 @@ pub fn Step.new(
   claim result.times == times and result.expectation.script.ending == ending
 
   Step { expectation: Expectation { pattern, script: Script { replies, ending } }, times }
+}
+
+spec fn Step.lacks_replies(self) -> Bool {
+  lacks_replies(@expectation.script.replies.size, @times, @expectation.script.ending)
+}
+
+spec fn Step.can_work(self) -> Bool { not @times.is_impossible() and not @lacks_replies() }
+
+spec fn Step.whole_script(self) -> Int {
+  @expectation.script.replies.size + if @expectation.script.ending is :pass_on { 1 } else { 0 }
+}
+
+spec fn Step.is_counted_by(self, wanted: Count) -> Bool {
+  wanted.stands_for(@times, @whole_script())
 }
 
 // Expects the steps in order, round after round, and returns their ids. The loop takes no call
@@ -79,6 +93,65 @@ pub fn Mock.expect_loop(
   List.filled_by(steps.size, at => id_at(@tallies, first + at))
 }
 
+spec fn is_unworkable<Pattern: Owned, Reply: Owned + Copy>(
+  steps: [Step<Pattern, Reply>],
+  rounds: Rounds,
+) -> Bool {
+  steps.any(step => not step.can_work()) or lacks_first_call(steps) or rounds.is_impossible()
+}
+
+spec fn is_mistake_in<Pattern: Owned, Reply: Owned + Copy>(
+  error: SetupError,
+  steps: [Step<Pattern, Reply>],
+  rounds: Rounds,
+) -> Bool {
+  match error {
+    :no_replies => steps.any(step => step.lacks_replies())
+    :impossible_count => steps.any(step => step.times.is_impossible())
+    :no_first_call => lacks_first_call(steps)
+    :impossible_rounds => rounds.is_impossible()
+    :unknown_expectation(_) | :foreign_expectation(_) => false
+    :forbidden_pattern(_) | :allows_no_calls(_) => false
+  }
+}
+
+spec fn lacks_first_call<Pattern: Owned, Reply: Owned + Copy>(
+  steps: [Step<Pattern, Reply>],
+) -> Bool {
+  steps.size == 0 or steps[0].times.allows(0, steps[0].whole_script())
+}
+
+// Whether the only change since `before` is that these steps were added at the end, as one loop
+// that has had no calls.
+spec fn Mock.has_added_loop(
+  self,
+  before: Mock<Call, Reply, Pattern>,
+  ids: [Id],
+  steps: [Step<Pattern, Reply>],
+  rounds: Rounds,
+) -> Bool {
+  first = before.tallies.size
+  ids.size == steps.size
+    and steps.size > 0
+    and @tallies.size == first + steps.size
+    and identical(@log, before.log)
+    and identical(@expectations[..first], before.expectations)
+    and @tallies[..first] == before.tallies
+    and every at, step in steps {
+      tally = @tallies[first + at]
+      ids[at].index == first + at
+        and @holds(ids[at])
+        and identical(@expectations[first + at], step.expectation)
+        and step.is_counted_by(tally.count)
+        and tally.calls == 0
+        and tally.round == 0
+        and tally.in_loop is some(group)
+        and group.first == first
+        and group.last == @tallies.size - 1
+        and every number: Size { group.rounds.holds(number) == rounds.allows(number) }
+    }
+}
+
 // Like expect_loop, but comes after the expectation or the loop that was added last, if any.
 pub fn Mock.expect_next_loop(
   edit self,
@@ -118,79 +191,4 @@ pub fn Mock.rounds_begun(self, step: Id) -> Size {
   claim never panics
 
   @tallies[step.index].round
-}
-
-// The claims above are written in these terms.
-
-spec fn Step.lacks_replies(self) -> Bool {
-  lacks_replies(@expectation.script.replies.size, @times, @expectation.script.ending)
-}
-
-spec fn Step.can_work(self) -> Bool { not @times.is_impossible() and not @lacks_replies() }
-
-spec fn Step.whole_script(self) -> Int {
-  @expectation.script.replies.size + if @expectation.script.ending is :pass_on { 1 } else { 0 }
-}
-
-spec fn Step.is_counted_by(self, wanted: Count) -> Bool {
-  wanted.stands_for(@times, @whole_script())
-}
-
-spec fn lacks_first_call<Pattern: Owned, Reply: Owned + Copy>(
-  steps: [Step<Pattern, Reply>],
-) -> Bool {
-  steps.size == 0 or steps[0].times.allows(0, steps[0].whole_script())
-}
-
-spec fn is_unworkable<Pattern: Owned, Reply: Owned + Copy>(
-  steps: [Step<Pattern, Reply>],
-  rounds: Rounds,
-) -> Bool {
-  steps.any(step => not step.can_work()) or lacks_first_call(steps) or rounds.is_impossible()
-}
-
-spec fn is_mistake_in<Pattern: Owned, Reply: Owned + Copy>(
-  error: SetupError,
-  steps: [Step<Pattern, Reply>],
-  rounds: Rounds,
-) -> Bool {
-  match error {
-    :no_replies => steps.any(step => step.lacks_replies())
-    :impossible_count => steps.any(step => step.times.is_impossible())
-    :no_first_call => lacks_first_call(steps)
-    :impossible_rounds => rounds.is_impossible()
-    :unknown_expectation(_) | :foreign_expectation(_) => false
-    :forbidden_pattern(_) | :allows_no_calls(_) => false
-  }
-}
-
-// Whether the only change since `before` is that these steps were added at the end, as one loop
-// that has had no calls.
-spec fn Mock.has_added_loop(
-  self,
-  before: Mock<Call, Reply, Pattern>,
-  ids: [Id],
-  steps: [Step<Pattern, Reply>],
-  rounds: Rounds,
-) -> Bool {
-  first = before.tallies.size
-  ids.size == steps.size
-    and steps.size > 0
-    and @tallies.size == first + steps.size
-    and identical(@log, before.log)
-    and identical(@expectations[..first], before.expectations)
-    and @tallies[..first] == before.tallies
-    and every at, step in steps {
-      tally = @tallies[first + at]
-      ids[at].index == first + at
-        and @holds(ids[at])
-        and identical(@expectations[first + at], step.expectation)
-        and step.is_counted_by(tally.count)
-        and tally.calls == 0
-        and tally.round == 0
-        and tally.in_loop is some(group)
-        and group.first == first
-        and group.last == @tallies.size - 1
-        and every number: Size { group.rounds.holds(number) == rounds.allows(number) }
-    }
 }
