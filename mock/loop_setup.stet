@@ -173,22 +173,3 @@ pub fn Mock.expect_next_loop(
 
   @expect_loop(steps, rounds, after: @end_of_sequence())
 }
-
-// How many rounds have begun in the loop that has this step, whether or not the last is finished.
-pub fn Mock.rounds_begun(self, step: Id) -> Size {
-  // A 0 for any other id could pass for "never went round".
-  require is_own(@tallies, step) and @tallies[step.index].in_loop is not none
-
-  // It's the highest round that the log gives any of the loop's steps.
-  claim every entry in @log {
-    if entry.expectation() is some(id)
-        and first_of(@tallies, id.index) == first_of(@tallies, step.index) {
-      entry.round is some(round) and round <= result
-    }
-  }
-
-  claim result == 0 or calls_in(@log, first_of(@tallies, step.index), result) > 0
-  claim never panics
-
-  @tallies[step.index].round
-}
