@@ -9,14 +9,19 @@ part mock/setup, mock/loop_setup, mock/more_replies, mock/calls, mock/log, mock/
 part proofs/batches, proofs/log, proofs/replies
 
 import ./count { Count, calls_text, count_for, rounds_text }
+import ./ids { id_at, is_own }
+import ./loops { Loop, first_of, last_of }
 import ./order { comes_before, is_ready, points_backward }
 import ./quoting { as_written, escaped }
-import ./looping { first_of, last_of }
-import ./rule { Assignment, Kind, Loop, Tally, id_at, is_met, is_own }
+import ./rule { Assignment, Kind }
 import ./script { Script }
 import ./spy
+import ./tally {
+  Tally, adding_is_sound, are_within_counts, count_call, counting_is_sound, due_for, has_counted,
+  is_met, is_short, is_sound, open_is_not_passed,
+}
 
-pub type Id = rule.Id
+pub type Id = ids.Id
 pub type Times = count.Times
 pub type Rounds = count.Rounds
 pub type Ending = script.Ending
@@ -53,7 +58,7 @@ pub type Mock<Call: Owned + Copy + Shown, Reply: Owned + Copy, Pattern: Owned + 
   claim every entry in @log { entry.has_right_round(@tallies) }
 
   // A loop's steps stay a sequence, and what follows one of them follows them all.
-  claim looping.are_loops_whole(@tallies)
+  claim loops.are_loops_whole(@tallies)
 
   // No round begins while one is unfinished, so each but the latest has all its calls.
   claim every index, tally in @tallies {
@@ -69,8 +74,8 @@ pub type Mock<Call: Owned + Copy + Shown, Reply: Owned + Copy, Pattern: Owned + 
   }
 
   // No expectation gets too many calls, begins too early, or takes a call too late.
-  claim looping.are_within_counts(@tallies)
-  claim looping.none_began_early(@tallies)
+  claim are_within_counts(@tallies)
+  claim order.none_began_early(@tallies)
   claim is_in_order(@log, @tallies)
 
   // An expectation that can take a call has an answer for it.
@@ -130,7 +135,7 @@ spec fn Entry.names_only(self, tallies: [Tally]) -> Bool {
 // Whether the pattern at an id's position prints the same as the one that the id was given for.
 pub spec fn Mock.holds(self, id: Id) -> Bool {
   id.index < @expectations.size
-    and as_written([@expectations[id.index].pattern]) == rule.printed_pattern(id)
+    and as_written([@expectations[id.index].pattern]) == ids.printed_pattern(id)
 }
 
 spec fn is_in_order<Call: Owned, Reply: Owned>(

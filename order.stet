@@ -6,8 +6,7 @@
 
 part proofs/order
 
-import ./looping { is_short }
-import ./rule { Tally, is_met }
+import ./tally { Tally, is_met, is_short }
 
 // For each expectation, one that has to come before it and is still short of calls, if there's any.
 // It picks one that isn't itself waiting, since that's the call that could have been made.
@@ -86,6 +85,13 @@ pub spec fn comes_before(tallies: [Tally], first: Int, second: Int) -> Bool {
 pub spec fn is_ready(tallies: [Tally], index: Int) -> Bool {
   every earlier in 0..tallies.size {
     if comes_before(tallies, earlier, index) { not is_short(tallies, earlier) }
+  }
+}
+
+// Whether each expectation that has begun had nothing left to wait for.
+pub spec fn none_began_early(tallies: [Tally]) -> Bool {
+  every index, tally in tallies {
+    if tally.calls_in_round > 0 { is_ready(tallies, index) }
   }
 }
 

@@ -1,21 +1,12 @@
 // The rule that assigns a call to an expectation. It sees only which patterns matched, so it's the
 // same code whatever the test's types are.
 
-import ./count { Count }
-import ./order { comes_before, is_overtaken, is_ready, points_backward }
-import ./looping {
-  are_loops_whole, first_of, is_first_short, is_first_step, is_short, is_short_of_calls, last_of,
+import ./ids { Id, id_at, is_own }
+import ./loops {
+  Loop, are_loops_whole, first_of, is_first_short, is_first_step, last_of, short_step,
 }
-
-// Names an expectation by its position in its mock, and by how its pattern prints, since a mock has
-// no identity of its own. The text is shared, as the log has an id for every call and every reason.
-pub type Id { pub readonly index: Size, printed: Frozen<Text> }
-
-Id is Equal
-
-Id is Shown {
-  fn text(self) -> Text { "#{@index + 1}" }
-}
+import ./order { is_overtaken, is_ready, points_backward }
+import ./tally { Tally, are_within_counts, due_for, is_short_of_calls }
 
 // Of the expectations that match a call, only those of the strictest kind are considered. Otherwise
 // a broad stub would hide a call that's forbidden, or one too many.
@@ -23,102 +14,6 @@ pub table Kind | strictness: Int {
   stub         | 1
   expected     | 2
   forbidden    | 3
-}
-
-// A loop's steps are the expectations from `first` to `last`, and each comes after the one before.
-pub data Loop { first: Size, last: Size, rounds: Count }
-
-// What the rule knows about an expectation. `printed` is its pattern, for ids and explanations.
-// Each step of a loop has the number of the loop's latest round, which is 0 until one begins. For
-// any other expectation it stays 0, and `calls_in_round` is all of its calls. Every call
-// passes over all the tallies, so the loop is shared to keep them small.
-pub data Tally {
-  printed: Frozen<Text>,
-  kind: Kind,
-  count: Count,
-  after: List<Size>,
-  calls: Size = 0,
-  in_loop: Frozen<Loop>? = none,
-  round: Size = 0,
-  calls_in_round: Size = 0,
-}
-
-// A step can only be short of calls in a round that has begun.
-pub fn Tally.lacks_calls(self) -> Bool {
-  @calls_in_round < @count.least and (@in_loop is none or @round > 0)
-}
-
-// This goes by how it was set up, and not by whether it has since become full or too late.
-pub fn Tally.allows_no_calls(self) -> Bool { @count.most == 0 or @allows_no_rounds() }
-
-fn Tally.allows_no_rounds(self) -> Bool { @in_loop is some(group) and group.rounds.most == 0 }
-
-// Whether what comes after this expectation needn't wait for it. A loop's last step also answers
-// for the number of rounds, so the loop is met when each of its steps is.
-pub fn is_met(tallies: [Tally], index: Size) -> Bool {
-  claim result == not is_short(tallies, index)
-
-  tally = tallies[index]
-  group = tally.in_loop else return not tally.lacks_calls()
-  not tally.lacks_calls() and (index != group.last or tally.round >= group.rounds.least)
-}
-
-// The first step that's short of calls in a loop's latest round, if that's unfinished.
-pub fn short_step(tallies: [Tally], group: Loop) -> Size? {
-  proved require group.first <= group.last < tallies.size
-  claim if result is some(step) {
-    group.first <= step <= group.last and is_short_of_calls(tallies[step])
-  }
-
-  claim every step in group.first..(result else (group.last + 1)) {
-    not is_short_of_calls(tallies[step])
-  }
-
-  for step in group.first..group.last + 1 {
-    if tallies[step].lacks_calls() { return step }
-  }
-
-  none
-}
-
-// The expectation whose call would do for one that isn't met. If all that's lacking is another
-// round, that's the loop's first step.
-pub fn due_for(tallies: [Tally], unmet: Size) -> Size {
-  tally = tallies[unmet]
-  if tally.in_loop is some(group) and not tally.lacks_calls() { group.first } else { unmet }
-}
-
-// To come after any step is to come after its whole loop, and so after its last step.
-pub fn end_of(tallies: [Tally], index: Size) -> Size { tallies[index].in_loop?.last else index }
-
-fn Tally.is_full(self) -> Bool { @count.most is some(most) and @calls_in_round >= most }
-
-// Counts a call that `decide` has assigned, and begins its round if that's a new one.
-pub fn count_call(edit tallies: [Tally], index: Size, round: Size?) {
-  proved require are_loops_whole(tallies) and index < tallies.size
-  claim looping.has_counted(old tallies, tallies, index, round else 0)
-
-  if tallies[index].in_loop is some(group)
-      and round is some(number)
-      and number > tallies[index].round {
-    for step in group.first..group.last + 1 {
-      tallies[step].round = number
-      tallies[step].calls_in_round = 0
-    }
-  }
-
-  tallies[index].calls += 1
-  tallies[index].calls_in_round += 1
-}
-
-// The id of the expectation at a position. No id is made anywhere else.
-pub fn id_at(tallies: [Tally], index: Size) -> Id { Id { index, printed: tallies[index].printed } }
-
-// Whether an id names one of these expectations, and not some other mock's.
-pub fn is_own(tallies: [Tally], id: Id) -> Bool {
-  claim result == (id.index < tallies.size and id == id_at(tallies, id.index))
-
-  id.index < tallies.size and id.printed == tallies[id.index].printed
 }
 
 // Why an expectation didn't take a call that it matched. A call is too early while the named
@@ -168,7 +63,7 @@ pub fn decide(tallies: [Tally], matched: [Bool]) -> Decision {
   proved require matched.size == tallies.size
     and points_backward(tallies)
     and are_loops_whole(tallies)
-    and looping.are_within_counts(tallies)
+    and are_within_counts(tallies)
   claim match result {
     :assign(to) => is_own(tallies, to.id)
       and is_taker(tallies, matched, to.id.index)
@@ -261,9 +156,6 @@ fn obstacle_to_round(tallies: [Tally], group: Loop, awaited: Size?, overtaker: S
 
 // The rule as README.md words it, for the claims.
 
-// How the pattern that an id was given for prints.
-pub spec fn printed_pattern(id: Id) -> Str { id.printed }
-
 spec fn is_stricter(one: Kind, other: Kind) -> Bool {
   (one is :forbidden and other is not :forbidden) or (one is :expected and other is :stub)
 }
@@ -285,7 +177,7 @@ pub spec fn is_open_in_round(tallies: [Tally], index: Int) -> Bool {
 pub spec fn may_begin_round(tallies: [Tally], index: Int) -> Bool {
   is_first_step(tallies, index)
     and not has_begun_all(tallies[index])
-    and looping.is_finished(tallies, index)
+    and loops.is_finished(tallies, index)
     and is_ready(tallies, index)
     and not is_overtaken(tallies, last_of(tallies, index))
 }
@@ -372,14 +264,4 @@ spec fn waits_for(tallies: [Tally], index: Int, due: Size) -> Bool {
         and tallies[index].round == 0
         and not has_begun_all(tallies[due])
         and is_ready(tallies, index)))
-}
-
-// Whether two tallies differ in nothing but what they've counted.
-pub spec fn Tally.has_setup_of(self, other: Tally) -> Bool {
-  Tally { printed, kind, count, after, in_loop, calls: _, round: _, calls_in_round: _ } = self
-  printed == other.printed
-    and kind == other.kind
-    and count == other.count
-    and after == other.after
-    and in_loop == other.in_loop
 }

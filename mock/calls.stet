@@ -68,7 +68,7 @@ spec fn Mock.has_logged(self, before: Mock<Call, Reply, Pattern>, call: Call) ->
     and identical(@expectations, before.expectations)
     and @tallies.size == before.tallies.size
     and if @log[before.log.size].expectation() is some(id) {
-      looping.has_counted(before.tallies, @tallies, id.index, @log[before.log.size].round else 0)
+      has_counted(before.tallies, @tallies, id.index, @log[before.log.size].round else 0)
     } else {
       @tallies == before.tallies
     }
@@ -175,8 +175,8 @@ fn Mock.record(edit self, take entry: Entry<Call, Reply>) {
 
   if entry.expectation() is some(id) {
     proof stays_in_order(@log, @tallies, entry)
-    rule.count_call(edit @tallies, id.index, entry.round)
-    proof looping.counting_is_sound(old @tallies, @tallies, id.index, entry.round)
+    count_call(edit @tallies, id.index, entry.round)
+    proof counting_is_sound(old @tallies, @tallies, id.index, entry.round)
   }
 
   proof order.order_is_kept(old @tallies, @tallies)

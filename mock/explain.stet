@@ -51,11 +51,11 @@ fn Mock.problems_to_list(self, problems: [Problem]) -> List<Problem> {
   }
 
   prove every index, tally in @tallies {
-    if tally.in_loop is not none and looping.is_first_short(@tallies, index) {
+    if tally.in_loop is not none and loops.is_first_short(@tallies, index) {
       is_ready(@tallies, index)
     }
   } by {
-    looping.short_step_is_ready(@tallies, index)
+    loops.short_step_is_ready(@tallies, index)
   }
 
   awaited = order.awaited(@tallies)
@@ -102,7 +102,7 @@ fn Mock.failure_of_last_call(self) -> UnexpectedCall {
   var explanation = @explain_unexpected(@log.size - 1)
   named = unmet.first_items(most_spelled_out)
   for index in named {
-    due = id_at(@tallies, rule.due_for(@tallies, index))
+    due = id_at(@tallies, due_for(@tallies, index))
     explanation.add("\n  the mock is waiting for {@label(due)}")
   }
 

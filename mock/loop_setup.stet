@@ -75,7 +75,7 @@ pub fn Mock.expect_loop(
   wanted = count_for(rounds.as_times(), 0) else fail :impossible_rounds
   earlier = @positions_of(after)
 
-  prove looping.is_sound(@tallies)
+  prove is_sound(@tallies)
   first = @tallies.size
   in_loop = Frozen.of(Loop { first, last: first + steps.size - 1, rounds: wanted })
   tallies = List.filled_by(steps.size, at => Tally {
@@ -89,7 +89,7 @@ pub fn Mock.expect_loop(
   @expectations.append(steps.map(step => step.expectation))
   @tallies.append(tallies)
   proof order.order_is_kept(old @tallies, @tallies)
-  proof looping.adding_is_sound(old @tallies, @tallies)
+  proof adding_is_sound(old @tallies, @tallies)
   List.filled_by(steps.size, at => id_at(@tallies, first + at))
 }
 

@@ -208,7 +208,7 @@ fn Mock.add(
   @expectations.push(Expectation { pattern, script: answers })
   @tallies.push(Tally { printed, kind, count: wanted, after: earlier })
   proof order.order_is_kept(old @tallies, @tallies)
-  proof looping.adding_is_sound(old @tallies, @tallies)
+  proof adding_is_sound(old @tallies, @tallies)
   id_at(@tallies, @tallies.size - 1)
 }
 
@@ -222,7 +222,7 @@ fn workable_count(times: Times, script_steps: Size) -> Count fails SetupError {
 // The positions that an `after` stands for, if all its ids are this mock's own.
 fn Mock.positions_of(self, after: [Id]) -> List<Size> fails SetupError {
   if after.first_where(id => not is_own(@tallies, id)) is some(id) { fail @error_for_bad(id) }
-  after.map(id => rule.end_of(@tallies, id.index))
+  after.map(id => loops.end_of(@tallies, id.index))
 }
 
 // The error for an id that isn't this mock's own.

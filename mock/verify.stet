@@ -82,7 +82,7 @@ pub fn Mock.problems(self) -> List<Problem> {
     invariant if problems.is_empty() {
       (every entry in @log { entry.outcome is not :unexpected(_) })
         and every done in 0..@tallies.size {
-          if first_of(@tallies, done) < index { not looping.is_short(@tallies, done) }
+          if first_of(@tallies, done) < index { not is_short(@tallies, done) }
         }
     }
 
@@ -106,20 +106,20 @@ spec fn Mock.has_problem(self, problem: Problem) -> Bool {
       and if @tallies[id.index].in_loop is none {
         calls_taken(@log, id.index) < @tallies[id.index].count.least
       } else {
-        looping.is_first_short(@tallies, id.index)
+        loops.is_first_short(@tallies, id.index)
       }
     :too_few_rounds(id) => is_own(@tallies, id)
       and @tallies[id.index].in_loop is some(group)
       and id.index == group.first
       and @tallies[id.index].round < group.rounds.least
-      and looping.is_finished(@tallies, id.index)
+      and loops.is_finished(@tallies, id.index)
   }
 }
 
 fn shortfall_of(tallies: [Tally], group: Loop) -> Problem? {
   proved require group.first <= group.last < tallies.size
 
-  if rule.short_step(tallies, group) is some(step) { return :too_few_calls(id_at(tallies, step)) }
+  if loops.short_step(tallies, group) is some(step) { return :too_few_calls(id_at(tallies, step)) }
   if tallies[group.first].round < group.rounds.least {
     return :too_few_rounds(id_at(tallies, group.first))
   }

@@ -55,7 +55,7 @@ internal proof fn Mock.keeps_batches(
       round = @log[@log.size - 1].round
       rule.is_open(before.tallies, id.index)
         and rule.is_its_round(before.tallies, id.index, round)
-        and looping.has_counted(before.tallies, @tallies, id.index, round else 0)
+        and has_counted(before.tallies, @tallies, id.index, round else 0)
     } else {
       @tallies == before.tallies
     }

@@ -8,7 +8,7 @@ proof fn stays_in_order<Call: Owned, Reply: Owned>(
   tallies: [Tally],
   next: Entry<Call, Reply>,
 ) {
-  require looping.is_sound(tallies)
+  require is_sound(tallies)
   require every entry in log { entry.has_right_round(tallies) }
   require every index, tally in tallies { tally.calls == calls_taken(log, index) }
   require every index, tally in tallies {
@@ -21,14 +21,14 @@ proof fn stays_in_order<Call: Owned, Reply: Owned>(
   claim every entry in log { next.may_follow(entry, tallies) }
 
   id = next.expectation() else return
-  if rule.is_open_in_round(tallies, id.index) { looping.step_is_not_passed(tallies, id.index) }
+  if rule.is_open_in_round(tallies, id.index) { loops.step_is_not_passed(tallies, id.index) }
   prove every later, tally in tallies {
     if comes_before(tallies, id.index, later)
         and first_of(tallies, later) != first_of(tallies, id.index) {
       tally.calls == 0
     }
   } by {
-    looping.open_is_not_passed(tallies, id.index, later)
+    open_is_not_passed(tallies, id.index, later)
   }
 }
 
@@ -37,7 +37,7 @@ proof fn stays_in_order<Call: Owned, Reply: Owned>(
 proof fn Mock.is_satisfied_unless_short(self) {
   claim @is_satisfied()
     == ((every entry in @log { entry.outcome is not :unexpected(_) })
-      and every index in 0..@tallies.size { not looping.is_short(@tallies, index) })
+      and every index in 0..@tallies.size { not is_short(@tallies, index) })
 }
 
 // Within one mock a position settles the id, so counting calls by either gives the same number.
