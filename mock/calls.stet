@@ -96,10 +96,11 @@ spec fn Mock.is_due(
   }
 }
 
-// Whether an expectation has given all its replies, and leaves the rest to the real function.
+// Whether an expectation has given all its replies, including any that were added, and leaves the
+// rest to the real function.
 spec fn Mock.has_run_out(self, index: Int) -> Bool {
   answers = @expectations[index].script
-  answers.ending is :pass_on and calls_taken(@log, index) >= answers.replies.size
+  answers.ending is :pass_on and answers.reached(calls_taken(@log, index)) == answers.replies.size
 }
 
 // Whether a call that's taken next goes in the round that the rule calls for.
