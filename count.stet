@@ -1,6 +1,7 @@
 // How many calls an expectation wants, and how many rounds a loop does.
 
-// The count that a test asks for. `whole_script` is exactly one call for each step of the script.
+// The count that a test asks for. `whole_script` is exactly one call for each reply, and one more
+// if the script passes on.
 pub type Times =
   | whole_script
   | exactly(Size)
@@ -28,12 +29,12 @@ pub fn Rounds.as_times(self) -> Times {
 pub data Count { least: Size, most: Size? }
 
 // Returns the range that `times` stands for, or none if no number of calls would fit it.
-pub fn count_for(times: Times, script_steps: Size) -> Count? {
+pub fn count_for(times: Times, script_length: Size) -> Count? {
   claim (result is none) == times.is_impossible()
-  claim if result is some(range) { range.stands_for(times, script_steps) }
+  claim if result is some(range) { range.stands_for(times, script_length) }
 
   match times {
-    :whole_script => Count { least: script_steps, most: script_steps }
+    :whole_script => Count { least: script_length, most: script_length }
     :exactly(calls) => Count { least: calls, most: calls }
     :at_least(least) => Count { least, most: none }
     :at_most(most) => Count { least: 0, most }
@@ -57,9 +58,9 @@ pub fn rounds_text(rounds: Size) -> Text { rounds.with_noun("round", "rounds") }
 
 // What each count means, as README.md words it, for the claims.
 
-pub spec fn Times.allows(self, calls: Int, script_steps: Int) -> Bool {
+pub spec fn Times.allows(self, calls: Int, script_length: Int) -> Bool {
   match self {
-    :whole_script => calls == script_steps
+    :whole_script => calls == script_length
     :exactly(wanted) => calls == wanted
     :at_least(least) => calls >= least
     :at_most(most) => calls <= most
@@ -83,10 +84,10 @@ pub spec fn Rounds.is_impossible(self) -> Bool { self is :between(least, most) a
 pub spec fn Times.is_impossible(self) -> Bool { self is :between(least, most) and least > most }
 
 // Whether this range holds just the numbers of calls that `times` allows.
-pub spec fn Count.stands_for(self, times: Times, script_steps: Int) -> Bool {
+pub spec fn Count.stands_for(self, times: Times, script_length: Int) -> Bool {
   every calls: Size {
     is_within = calls >= @least and if @most is some(most) { calls <= most }
-    is_within == times.allows(calls, script_steps)
+    is_within == times.allows(calls, script_length)
   }
 }
 

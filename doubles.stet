@@ -17,7 +17,7 @@ import ./rule { Assignment, Kind }
 import ./script { Script }
 import ./spy
 import ./tally {
-  Tally, adding_is_sound, are_within_counts, count_call, counting_is_sound, due_for, has_counted,
+  Tally, adding_is_sound, are_within_counts, count_call, counting_is_sound, needed_for, has_counted,
   is_met, is_short, is_sound, open_is_not_passed,
 }
 
@@ -55,7 +55,7 @@ pub type Mock<Call: Owned + Copy + Shown, Reply: Owned + Copy, Pattern: Owned + 
   }
 
   // Just the calls that a step took have a round, and it's one that has begun.
-  claim every entry in @log { entry.has_right_round(@tallies) }
+  claim every entry in @log { entry.has_begun_round(@tallies) }
 
   // A loop's steps stay a sequence, and what follows one of them follows them all.
   claim loops.are_loops_whole(@tallies)
@@ -66,7 +66,7 @@ pub type Mock<Call: Owned + Copy + Shown, Reply: Owned + Copy, Pattern: Owned + 
   }
 
   // Every id in the log is this mock's own, and an id that's its own stays so.
-  claim every entry in @log { entry.names_only(@tallies) }
+  claim every entry in @log { entry.agrees_with(@tallies) }
   claim every pub method {
     every id: Id {
       if (old self).holds(id) { @holds(id) }
@@ -80,7 +80,7 @@ pub type Mock<Call: Owned + Copy + Shown, Reply: Owned + Copy, Pattern: Owned + 
 
   // An expectation that can take a call has an answer for it.
   claim every index, tally in @tallies {
-    tally.count.most == 0 or @expectations[index].script.steps() > 0
+    tally.count.most == 0 or @expectations[index].script.length() > 0
   }
 
   // A script only sets aside calls that it has answered.
@@ -108,7 +108,7 @@ spec fn calls_in<Call: Owned, Reply: Owned>(
   )
 }
 
-spec fn Entry.has_right_round(self, tallies: [Tally]) -> Bool {
+spec fn Entry.has_begun_round(self, tallies: [Tally]) -> Bool {
   id = @expectation() else return @round is none
   id.index < tallies.size
     and if @round is some(round) {
@@ -118,8 +118,8 @@ spec fn Entry.has_right_round(self, tallies: [Tally]) -> Bool {
     }
 }
 
-// Whether each id in an entry names one of these expectations.
-spec fn Entry.names_only(self, tallies: [Tally]) -> Bool {
+// Whether each id in an entry names one of these expectations, and any that was full has a limit.
+spec fn Entry.agrees_with(self, tallies: [Tally]) -> Bool {
   match @outcome {
     :scripted(id, _) | :passed_on(id, _) => is_own(tallies, id)
     :unexpected(refusals) => every refusal in refusals {

@@ -6,7 +6,7 @@ import ./loops {
   Loop, are_loops_whole, first_of, is_first_short, is_first_step, last_of, short_step,
 }
 import ./order { is_overtaken, is_ready, points_backward }
-import ./tally { Tally, are_within_counts, due_for, is_short_of_calls }
+import ./tally { Tally, are_within_counts, needed_for, is_short_of_calls }
 
 // Of the expectations that match a call, only those of the strictest kind are considered. Otherwise
 // a broad stub would hide a call that's forbidden, or one too many.
@@ -131,7 +131,10 @@ fn obstacle_to(tallies: [Tally], index: Size, awaited: Size?, overtaker: Size?) 
   if tally.kind is :forbidden { return :forbidden }
   if tally.allows_no_rounds() { return :no_more_rounds }
   if tally.is_full() { return :full }
-  if awaited is some(earlier) { return :too_early(id_at(tallies, due_for(tallies, earlier))) }
+  if awaited is some(earlier) {
+    return :too_early(id_at(tallies, needed_for(tallies, earlier)))
+  }
+
   if overtaker is some(later) { return :too_late(id_at(tallies, later)) }
   if tally.in_loop is some(group) and tally.round == 0 {
     return :too_early(id_at(tallies, group.first))
@@ -149,7 +152,10 @@ fn obstacle_to_round(tallies: [Tally], group: Loop, awaited: Size?, overtaker: S
   }
 
   if short_step(tallies, group) is some(step) { return :too_early(id_at(tallies, step)) }
-  if awaited is some(earlier) { return :too_early(id_at(tallies, due_for(tallies, earlier))) }
+  if awaited is some(earlier) {
+    return :too_early(id_at(tallies, needed_for(tallies, earlier)))
+  }
+
   if overtaker is some(later) { return :too_late(id_at(tallies, later)) }
   none
 }
@@ -244,24 +250,24 @@ spec fn is_true(refusal: Refusal, tallies: [Tally]) -> Bool {
   }
 }
 
-// Whether one expectation has to wait for a call to another, which is due. That may be short of
-// calls, or begin a loop that's short of rounds. Within a loop, the first step waits for an
-// unfinished round, and the others wait for the first round, if it's allowed to begin.
-spec fn waits_for(tallies: [Tally], index: Int, due: Size) -> Bool {
-  last = last_of(tallies, due)
+// Whether one expectation has to wait for a call to `needed`. That may be short of calls, or begin
+// a loop that's short of rounds. Within a loop, the first step waits for an unfinished round, and
+// the others wait for the first round, if it's allowed to begin.
+spec fn waits_for(tallies: [Tally], index: Int, needed: Size) -> Bool {
+  last = last_of(tallies, needed)
   0 <= index < tallies.size
-    and due < tallies.size
+    and needed < tallies.size
     and 0 <= last < tallies.size
-    and ((order.is_awaited(tallies, index, due) and is_short_of_calls(tallies[due]))
-      or (is_first_step(tallies, due)
+    and ((order.is_awaited(tallies, index, needed) and is_short_of_calls(tallies[needed]))
+      or (is_first_step(tallies, needed)
         and order.is_awaited(tallies, index, last)
         and not is_short_of_calls(tallies[last]))
       or (is_first_step(tallies, index)
-        and first_of(tallies, due) == index
-        and is_first_short(tallies, due))
-      or (first_of(tallies, index) == due
-        and due < index
+        and first_of(tallies, needed) == index
+        and is_first_short(tallies, needed))
+      or (first_of(tallies, index) == needed
+        and needed < index
         and tallies[index].round == 0
-        and not has_begun_all(tallies[due])
+        and not has_begun_all(tallies[needed])
         and is_ready(tallies, index)))
 }

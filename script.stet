@@ -8,8 +8,8 @@ pub type Ending = repeat_last | start_over | pass_on
 // of the answered calls don't count toward its place. That's 0 unless it has been given more.
 pub data Script<Reply: Owned + Copy> { replies: List<Reply>, ending: Ending, set_aside: Size = 0 }
 
-// A step for each reply, and one for passing on.
-pub fn Script.steps(self) -> Size {
+// How many calls it takes to get through the script: one for each reply, and one for passing on.
+pub fn Script.length(self) -> Size {
   @replies.size + if @ending is :pass_on { 1 } else { 0 }
 }
 
@@ -20,7 +20,7 @@ pub fn Script.passes_on(self, answered: Size) -> Bool {
 
 // The reply to a call that comes after `answered` others.
 pub fn Script.reply(self, answered: Size) -> Reply {
-  require @steps() > 0 and answered >= @set_aside and not @passes_on(answered)
+  require @length() > 0 and answered >= @set_aside and not @passes_on(answered)
   claim @gives(answered, result)
 
   counted = answered - @set_aside

@@ -13,9 +13,9 @@ expect first_five([7, 8], :start_over) == [7, 8, 7, 8, 7]
 expect first_five([7, 8], :pass_on) == [7, 8, none, none, none]
 expect first_five([], :pass_on) == [none, none, none, none, none]
 
-test "an empty script has no steps, unless it passes on" {
+test "an empty script has a length of 0, unless it passes on" {
   ending = each(Ending.all)
-  expect Script<Int> { replies: [], ending }.steps() == if ending is :pass_on { 1 } else { 0 }
+  expect Script<Int> { replies: [], ending }.length() == if ending is :pass_on { 1 } else { 0 }
 }
 
 // The next four replies of a script of 7 and 8, if it's given 1 and 2 after `answered` calls.

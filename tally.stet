@@ -85,7 +85,7 @@ pub spec fn is_short_of_calls(tally: Tally) -> Bool {
 
 // The expectation whose call would do for one that isn't met. If all that's lacking is another
 // round, that's the loop's first step.
-pub fn due_for(tallies: [Tally], unmet: Size) -> Size {
+pub fn needed_for(tallies: [Tally], unmet: Size) -> Size {
   tally = tallies[unmet]
   if tally.in_loop is some(group) and not tally.lacks_calls() { group.first } else { unmet }
 }

@@ -15,8 +15,9 @@ pub fn Mock.call(edit self, take call: Call, matches: fn(Pattern, Call) -> Bool)
     fails UnexpectedCall {
   spec matched = (old @expectations).map(expectation => matches(expectation.pattern, old call))
 
-  claim @has_logged(old self, old call) and (old self).is_due(@last_outcome(), matched, false)
-  claim (old self).is_due_round(@log[old @log.size])
+  claim @has_logged(old self, old call)
+    and (old self).is_right_outcome(@last_outcome(), matched, false)
+  claim (old self).is_right_round(@log[old @log.size])
   claim (old self).is_explained(@last_outcome(), matched)
   claim fails == (@last_outcome() is :unexpected(_))
   claim if succeeds {
@@ -39,8 +40,9 @@ pub fn Mock.call_through<Call: Owned + Copy + Shown, Reply: Owned + Copy, Patter
 ) -> Reply fails UnexpectedCall | E {
   spec matched = (old @expectations).map(expectation => matches(expectation.pattern, old call))
 
-  claim @has_logged(old self, old call) and (old self).is_due(@last_outcome(), matched, true)
-  claim (old self).is_due_round(@log[old @log.size])
+  claim @has_logged(old self, old call)
+    and (old self).is_right_outcome(@last_outcome(), matched, true)
+  claim (old self).is_right_round(@log[old @log.size])
   claim (old self).is_explained(@last_outcome(), matched)
   claim match @last_outcome() {
     :scripted(_, given) | :passed_on(_, :returned(given)) => succeeds and identical(result, given)
@@ -79,7 +81,7 @@ spec fn Mock.last_outcome(self) -> Outcome<Reply> {
 }
 
 // Whether the rule and the scripts call for this outcome, given which patterns match the next call.
-spec fn Mock.is_due(
+spec fn Mock.is_right_outcome(
   self,
   outcome: Outcome<Reply>,
   matched: [Bool],
@@ -104,7 +106,7 @@ spec fn Mock.has_run_out(self, index: Int) -> Bool {
 }
 
 // Whether a call that's taken next goes in the round that the rule calls for.
-spec fn Mock.is_due_round(self, entry: Entry<Call, Reply>) -> Bool {
+spec fn Mock.is_right_round(self, entry: Entry<Call, Reply>) -> Bool {
   if entry.expectation() is some(id) { rule.is_its_round(@tallies, id.index, entry.round) }
 }
 
@@ -171,7 +173,7 @@ fn Mock.record(edit self, take entry: Entry<Call, Reply>) {
     entry.round is none
   }
 
-  proved require entry.names_only(@tallies)
+  proved require entry.agrees_with(@tallies)
   claim identical(@log, old @log + [old entry]) and @has_logged(old self, old entry.call)
 
   if entry.expectation() is some(id) {

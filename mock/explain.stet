@@ -59,11 +59,11 @@ fn Mock.problems_to_list(self, problems: [Problem]) -> List<Problem> {
   }
 
   awaited = order.awaited(@tallies)
-  due = problems.filter(
+  ready = problems.filter(
     problem => not (problem is :too_few_calls(id) | :too_few_rounds(id)
       and awaited[id.index] is not none)
   )
-  if problems.size - due.size > most_spelled_out { due } else { problems }
+  if problems.size - ready.size > most_spelled_out { ready } else { problems }
 }
 
 spec fn Mock.is_waiting(self, problem: Problem) -> Bool {
@@ -102,8 +102,8 @@ fn Mock.failure_of_last_call(self) -> UnexpectedCall {
   var explanation = @explain_unexpected(@log.size - 1)
   named = unmet.first_items(most_spelled_out)
   for index in named {
-    due = id_at(@tallies, due_for(@tallies, index))
-    explanation.add("\n  the mock is waiting for {@label(due)}")
+    needed = id_at(@tallies, needed_for(@tallies, index))
+    explanation.add("\n  the mock is waiting for {@label(needed)}")
   }
 
   left_out = unmet.size - named.size

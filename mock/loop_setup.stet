@@ -68,7 +68,7 @@ pub fn Mock.expect_loop(
       steps[done].can_work() and steps[done].is_counted_by(wanted)
     }
 
-    counts.push(workable_count(step.times, step.expectation.script.steps()))
+    counts.push(workable_count(step.times, step.expectation.script.length()))
   }
 
   if counts.is_empty() or counts[0].least == 0 { fail :no_first_call }

@@ -201,7 +201,7 @@ fn Mock.add(
 ) -> Id fails SetupError {
   proved require answers.set_aside == 0
 
-  wanted = workable_count(times, answers.steps())
+  wanted = workable_count(times, answers.length())
   earlier = @positions_of(after)
 
   printed = Frozen.of(as_written([pattern]))
@@ -213,9 +213,9 @@ fn Mock.add(
 }
 
 // The range that `times` stands for, if it's possible and the script can answer its calls.
-fn workable_count(times: Times, script_steps: Size) -> Count fails SetupError {
-  wanted = count_for(times, script_steps) else fail :impossible_count
-  if script_steps == 0 and wanted.most != 0 { fail :no_replies }
+fn workable_count(times: Times, script_length: Size) -> Count fails SetupError {
+  wanted = count_for(times, script_length) else fail :impossible_count
+  if script_length == 0 and wanted.most != 0 { fail :no_replies }
   wanted
 }
 

@@ -9,7 +9,7 @@ proof fn stays_in_order<Call: Owned, Reply: Owned>(
   next: Entry<Call, Reply>,
 ) {
   require is_sound(tallies)
-  require every entry in log { entry.has_right_round(tallies) }
+  require every entry in log { entry.has_begun_round(tallies) }
   require every index, tally in tallies { tally.calls == calls_taken(log, index) }
   require every index, tally in tallies {
     if tally.in_loop is not none { tally.calls_in_round == calls_in(log, index, tally.round) }

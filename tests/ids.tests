@@ -95,7 +95,7 @@ test "a bad count or script is reported first, and then the first bad id" {
 type Which = Int where 0 <= it <= 2
 
 // A pick chooses among all the ids that any mock has given so far.
-type Step =
+type Action =
   | stub(mock: Which, pattern: Which)
   | forbid(mock: Which, pattern: Which)
   | next(mock: Which, pattern: Which)
@@ -124,13 +124,13 @@ fn Tracked.added(edit self, id: Id, pattern: Str) -> Given {
 
 fn Tracked.add_after(edit self, pattern: Str, after: [Given]) -> Given? {
   before = copy @mock
-  due = after.filter_map(given => given.refusal_by(@patterns)).first()
+  wanted = after.filter_map(given => given.refusal_by(@patterns)).first()
   id = @mock.expect_calls(pattern, [0], after: after.map(given => given.id)) catch error {
-    expect due == "{error}" and @mock == before
+    expect wanted == "{error}" and @mock == before
     return none
   }
 
-  expect due is none
+  expect wanted is none
   @added(id, pattern)
 }
 
@@ -152,10 +152,10 @@ fn ids_shown_by(mock: Subject) -> List<Id> {
   ids
 }
 
-test "any mock takes just the ids that match it" (texts: [Text; 3], steps: List<Step>) {
+test "any mock takes just the ids that match it" (texts: [Text; 3], actions: List<Action>) {
   var mocks = List.filled(3, Tracked { mock: Subject.new() }), given = List<Given>()
-  for step in steps {
-    match step {
+  for action in actions {
+    match action {
       :stub(at, which) => {
         id = mocks[at].mock.stub(texts[which], [0])
         given.push(mocks[at].added(id, texts[which]))
@@ -175,7 +175,7 @@ test "any mock takes just the ids that match it" (texts: [Text; 3], steps: List<
       :calls_to(at, pick) => if not given.is_empty() {
         asked = given[Int(pick) % given.size]
         is_own = asked.refusal_by(mocks[at].patterns) is none
-        sim.allow_panics(steps.size)
+        sim.allow_panics(actions.size)
         expect (tasks.isolated(() => mocks[at].mock.calls_to(asked.id).size) succeeds) == is_own
       }
       :call(at, which) => _ = mocks[at].mock.call(texts[which], doubles.equal) catch _ { 0 }

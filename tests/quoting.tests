@@ -4,14 +4,14 @@ import doubles { Mock, Times, UnexpectedCall }
 import doubles/args { Value, Wording }
 
 type Which = Int where 0 <= it <= 2
-type Step = stub(Which) | next(Which, Times) | forbid(Which) | call(Which)
+type Action = stub(Which) | next(Which, Times) | forbid(Which) | call(Which)
 
-// All that a mock says during these steps and after them. Each of the values is a call, and also
+// All that a mock says during these actions and after them. Each of the values is a call, and also
 // the pattern for that call.
-fn said_about<T: Owned + Copy + Shown + Equal>(values: [T], steps: [Step]) -> List<Text> {
+fn said_about<T: Owned + Copy + Shown + Equal>(values: [T], actions: [Action]) -> List<Text> {
   var mock = Mock<T, Int, T>.new(), said = List<Text>()
-  for step in steps {
-    match step {
+  for action in actions {
+    match action {
       :stub(which) => mock.stub(values[which], [], ending: :pass_on)
       :next(which, times) => mock.expect_next(values[which], [0], times) catch :impossible_count {
         continue
@@ -39,15 +39,15 @@ Quoted is Shown {
   }
 }
 
-test "any text is quoted wherever it's named" (texts: [Text; 3], steps: List<Step>) {
-  expect said_about(texts, steps) == said_about(texts.map(words => Quoted { words }), steps)
+test "any text is quoted wherever it's named" (texts: [Text; 3], actions: List<Action>) {
+  expect said_about(texts, actions) == said_about(texts.map(words => Quoted { words }), actions)
 }
 
 fn line_counts(said: [Text]) -> List<Int> { said.map(text => text.count("\n")) }
 
-test "no text adds a line to an explanation" (texts: [Text; 3], steps: List<Step>) {
+test "no text adds a line to an explanation" (texts: [Text; 3], actions: List<Action>) {
   numbers = texts.map(text => texts.find(text) else panic("it's one of them"))
-  expect line_counts(said_about(texts, steps)) == line_counts(said_about(numbers, steps))
+  expect line_counts(said_about(texts, actions)) == line_counts(said_about(numbers, actions))
 }
 
 test "a no-break space doesn't look like a plain one" {
@@ -137,9 +137,9 @@ fn Hiding.words(self) -> Text {
   "{@before}{hidden}{@after}"
 }
 
-test "any wording is escaped wherever it's named" (texts: [Hiding; 3], steps: List<Step>) {
+test "any wording is escaped wherever it's named" (texts: [Hiding; 3], actions: List<Action>) {
   // The numbers keep two that are spelled alike from matching each other.
   raw = List.filled_by(3, at => Worded { words: "{texts[at].words()}{at}" })
   escaped = raw.map(value => Worded { words: value.words.char_list().map(spelled).join("") })
-  expect said_about(raw, steps) == said_about(escaped, steps)
+  expect said_about(raw, actions) == said_about(escaped, actions)
 }
