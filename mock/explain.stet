@@ -178,7 +178,11 @@ fn Mock.explain_refusal(self, refusal: Refusal) -> Text {
     :too_early(earlier) => "had to wait for {@label(earlier)}"
     :too_late(later) => "had to come before {@label(later)}"
     :no_real_function => "passes it on, which takes call_through and a real function"
-    :no_more_rounds => "its loop allows no more than {rounds_text(tally.round)}"
+    :no_more_rounds => {
+      // The loop had begun all the rounds that it allows, and can't have begun another since. So
+      // its latest round is its limit, even where that's 0.
+      "its loop allows no more than {rounds_text(tally.round)}"
+    }
   }
 }
 
