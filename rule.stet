@@ -3,7 +3,7 @@
 
 import ./ids { Id, id_at, is_own }
 import ./loops {
-  Loop, are_loops_whole, first_of, is_first_short, is_first_step, last_of, short_step,
+  are_loops_whole, end_of, first_of, is_first_short, is_first_step, last_of, short_step,
 }
 import ./order { is_overtaken, is_ready, points_backward }
 import ./tally { Tally, are_within_counts, needed_for, is_short_of_calls }
@@ -90,16 +90,13 @@ pub fn decide(tallies: [Tally], matched: [Bool]) -> Decision {
 
     if not matched[index] or tally.kind != kind { continue }
     id = id_at(tallies, index)
-    var obstacle = obstacle_to(tallies, index, awaited[index], overtakers[index])
-      else return :assign(Assignment {
-        id,
-        round: if tally.in_loop is none { none } else { tally.round },
-      })
+    begins_round = needs_new_round(tally, index, overtakers[index])
 
-    // A first step that isn't open in the latest round may still begin another.
-    if tally.in_loop is some(group) and index == group.first {
-      obstacle = obstacle_to_round(tallies, group, awaited[index], overtakers[group.last])
-        else return :assign(Assignment { id, round: tally.round + 1 })
+    // A loop's own steps don't make it too late for another round. Only what follows the loop does.
+    overtaker = overtakers[if begins_round { end_of(tallies, index) } else { index }]
+    obstacle = obstacle_to(tallies, index, begins_round, awaited[index], overtaker) else {
+      if tally.in_loop is none { return :assign(Assignment { id, round: none }) }
+      return :assign(Assignment { id, round: tally.round + if begins_round { 1 } else { 0 } })
     }
 
     refusals.push(Refusal { expectation: id, obstacle })
@@ -125,38 +122,40 @@ fn strictest_match(tallies: [Tally], matched: [Bool]) -> Kind {
   strictest
 }
 
-// What keeps an expectation from taking a call, in the latest round if it's a step.
-fn obstacle_to(tallies: [Tally], index: Size, awaited: Size?, overtaker: Size?) -> Obstacle? {
+// Whether this is a loop's first step, and could only take a call by beginning a round.
+fn needs_new_round(tally: Tally, index: Size, overtaker: Size?) -> Bool {
+  tally.in_loop?.first == index and (tally.round == 0 or tally.is_full() or overtaker is not none)
+}
+
+// What keeps an expectation from taking a call. Unless the call would begin a round, a step is
+// judged on the latest one.
+fn obstacle_to(
+  tallies: [Tally],
+  index: Size,
+  begins_round: Bool,
+  awaited: Size?,
+  overtaker: Size?,
+) -> Obstacle? {
+  proved require are_loops_whole(tallies)
+
   tally = tallies[index]
   if tally.kind is :forbidden { return :forbidden }
-  if tally.allows_no_rounds() { return :no_more_rounds }
-  if tally.is_full() { return :full }
+  if (begins_round or tally.round == 0) and tally.has_no_rounds_left() { return :no_more_rounds }
+  if begins_round and tally.in_loop is some(group) {
+    if short_step(tallies, group) is some(step) { return :too_early(id_at(tallies, step)) }
+  } else if tally.is_full() {
+    return :full
+  }
+
   if awaited is some(earlier) {
     return :too_early(id_at(tallies, needed_for(tallies, earlier)))
   }
 
   if overtaker is some(later) { return :too_late(id_at(tallies, later)) }
-  if tally.in_loop is some(group) and tally.round == 0 {
+  if tally.in_loop is some(group) and tally.round == 0 and not begins_round {
     return :too_early(id_at(tallies, group.first))
   }
 
-  none
-}
-
-// What keeps a loop from beginning another round.
-fn obstacle_to_round(tallies: [Tally], group: Loop, awaited: Size?, overtaker: Size?) -> Obstacle? {
-  proved require group.first <= group.last < tallies.size
-
-  if group.rounds.most is some(most) and tallies[group.first].round >= most {
-    return :no_more_rounds
-  }
-
-  if short_step(tallies, group) is some(step) { return :too_early(id_at(tallies, step)) }
-  if awaited is some(earlier) {
-    return :too_early(id_at(tallies, needed_for(tallies, earlier)))
-  }
-
-  if overtaker is some(later) { return :too_late(id_at(tallies, later)) }
   none
 }
 

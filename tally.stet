@@ -49,9 +49,11 @@ pub spec fn are_within_counts(tallies: [Tally]) -> Bool {
 }
 
 // This goes by how it was set up, and not by whether it has since become full or too late.
-pub fn Tally.allows_no_calls(self) -> Bool { @count.most == 0 or @allows_no_rounds() }
+pub fn Tally.allows_no_calls(self) -> Bool { @count.most == 0 or @in_loop?.rounds.most == 0 }
 
-pub fn Tally.allows_no_rounds(self) -> Bool { @in_loop is some(group) and group.rounds.most == 0 }
+pub fn Tally.has_no_rounds_left(self) -> Bool {
+  @in_loop is some(group) and group.rounds.most is some(most) and @round >= most
+}
 
 pub fn Tally.is_full(self) -> Bool { @count.most is some(most) and @calls_in_round >= most }
 
