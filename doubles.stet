@@ -17,8 +17,8 @@ import ./rule { Assignment, Kind }
 import ./script { Script }
 import ./spy
 import ./tally {
-  Tally, adding_is_sound, are_within_counts, count_call, counting_is_sound, needed_for, has_counted,
-  is_met, is_short, is_sound, open_is_not_passed,
+  Tally, adding_is_sound, are_within_counts, count_call, counting_is_sound, has_counted, is_short,
+  is_sound, open_is_not_passed, shortfall_at,
 }
 
 pub type Id = ids.Id

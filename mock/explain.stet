@@ -96,14 +96,13 @@ fn Mock.failure_of_last_call(self) -> UnexpectedCall {
 
   var unmet = List<Size>()
   for index, awaited in order.awaited(@tallies) {
-    if awaited is none and not is_met(@tallies, index) { unmet.push(index) }
+    if awaited is none and shortfall_at(@tallies, index) is some(needed) { unmet.push(needed) }
   }
 
   var explanation = @explain_unexpected(@log.size - 1)
   named = unmet.first_items(most_spelled_out)
   for index in named {
-    needed = id_at(@tallies, needed_for(@tallies, index))
-    explanation.add("\n  the mock is waiting for {@label(needed)}")
+    explanation.add("\n  the mock is waiting for {@label(id_at(@tallies, index))}")
   }
 
   left_out = unmet.size - named.size

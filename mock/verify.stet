@@ -70,7 +70,7 @@ pub fn Mock.problems(self) -> List<Problem> {
     if entry.outcome is :unexpected(_) { problems.push(:unexpected_call(index)) }
   }
 
-  for index, tally in @tallies {
+  for index in 0..@tallies.size {
     // Every problem has been listed once, apart from those of the expectations that are still
     // ahead.
     invariant every problem: Problem {
@@ -86,13 +86,11 @@ pub fn Mock.problems(self) -> List<Problem> {
         }
     }
 
-    if tally.in_loop is some(group) {
-      if index == group.first and shortfall_of(@tallies, group) is some(problem) {
-        problems.push(problem)
-      }
-    } else if tally.lacks_calls() {
-      problems.push(:too_few_calls(id_at(@tallies, index)))
-    }
+    needed = shortfall_at(@tallies, index) else continue
+    id = id_at(@tallies, needed)
+    problems.push(
+      if @tallies[needed].lacks_calls() { :too_few_calls(id) } else { :too_few_rounds(id) }
+    )
   }
 
   proof @is_satisfied_unless_short()
@@ -114,15 +112,4 @@ spec fn Mock.has_problem(self, problem: Problem) -> Bool {
       and @tallies[id.index].round < group.rounds.least
       and loops.is_finished(@tallies, id.index)
   }
-}
-
-fn shortfall_of(tallies: [Tally], group: Loop) -> Problem? {
-  proved require group.first <= group.last < tallies.size
-
-  if loops.short_step(tallies, group) is some(step) { return :too_few_calls(id_at(tallies, step)) }
-  if tallies[group.first].round < group.rounds.least {
-    return :too_few_rounds(id_at(tallies, group.first))
-  }
-
-  none
 }
