@@ -5,6 +5,7 @@ part proofs/tally
 import ./count { Count }
 import ./loops { Loop, are_loops_whole, end_of, first_of, last_of }
 import ./order { comes_before, none_began_early, points_backward }
+import ./quoting { as_written }
 import ./rule { Kind, is_its_round, is_open }
 
 // What the rule knows about an expectation. `printed` is its pattern, for ids and explanations.
@@ -20,6 +21,17 @@ pub data Tally {
   in_loop: Frozen<Loop>? = none,
   round: Size = 0,
   calls_in_round: Size = 0,
+}
+
+// The tally of an expectation that has had no calls.
+pub fn Tally.new<Pattern: Copy + Shown>(
+  kind: Kind,
+  pattern: Pattern,
+  count: Count,
+  take after: List<Size>,
+  take in_loop: Frozen<Loop>? = none,
+) -> Tally {
+  Tally { printed: Frozen.of(as_written([pattern])), kind, count, after, in_loop }
 }
 
 // All that always holds of a mock's tallies.

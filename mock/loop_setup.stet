@@ -45,15 +45,14 @@ pub fn Mock.expect_loop(
   rounds: Rounds = :at_least(1),
   after: [Id] = [],
 ) -> ignorable List<Id> fails SetupError {
-  claim fails == (is_unworkable(steps, rounds) or after.any(id => not (old self).holds(id)))
+  claim fails == (is_unworkable(steps, rounds) or (old self).lacks_any(after))
   claim if fails error {
-    identical(self, old self) and match error {
-      :unknown_expectation(id) =>
-        not is_unworkable(steps, rounds) and @is_first_bad(id, after) and id.index >= @tallies.size
-      :foreign_expectation(id) =>
-        not is_unworkable(steps, rounds) and @is_first_bad(id, after) and id.index < @tallies.size
-      else => is_mistake_in(error, steps, rounds)
-    }
+    identical(self, old self)
+      and if is_unworkable(steps, rounds) {
+        is_mistake_in(error, steps, rounds)
+      } else {
+        @names_first_bad(error, after)
+      }
   }
 
   claim if succeeds {
@@ -78,12 +77,9 @@ pub fn Mock.expect_loop(
   prove is_sound(@tallies)
   first = @tallies.size
   in_loop = Frozen.of(Loop { first, last: first + steps.size - 1, rounds: wanted })
-  tallies = List.filled_by(steps.size, at => Tally {
-    printed: Frozen.of(as_written([steps[at].expectation.pattern])),
-    kind: :expected,
-    count: counts[at],
-    after: if at == 0 { earlier } else { [first + at - 1] },
-    in_loop,
+  tallies = List.filled_by(steps.size, at => {
+    follows: List<Size> = if at == 0 { earlier } else { [first + at - 1] }
+    Tally.new(:expected, steps[at].expectation.pattern, counts[at], follows, in_loop)
   })
 
   @expectations.append(steps.map(step => step.expectation))

@@ -95,16 +95,12 @@ pub fn Mock.expect_calls(
 ) -> ignorable Id fails SetupError {
   spec is_unworkable = times.is_impossible() or lacks_replies(old replies.size, times, ending)
 
-  claim fails == (is_unworkable or after.any(id => not (old self).holds(id)))
+  claim fails == (is_unworkable or (old self).lacks_any(after))
   claim if fails error {
     identical(self, old self) and match error {
       :no_replies => lacks_replies(old replies.size, times, ending)
       :impossible_count => times.is_impossible()
-      :unknown_expectation(id) =>
-        not is_unworkable and @is_first_bad(id, after) and id.index >= @tallies.size
-      :foreign_expectation(id) =>
-        not is_unworkable and @is_first_bad(id, after) and id.index < @tallies.size
-      :no_first_call | :impossible_rounds | :forbidden_pattern(_) | :allows_no_calls(_) => false
+      else => not is_unworkable and @names_first_bad(error, after)
     }
   }
 
@@ -126,8 +122,16 @@ spec fn lacks_replies(replies: Int, times: Times, ending: Ending) -> Bool {
     and times is not :whole_script | :exactly(0) | :at_most(0) | :between(_, 0)
 }
 
-spec fn Mock.is_first_bad(self, id: Id, after: [Id]) -> Bool {
-  after.first_where(each => not @holds(each)) == id
+spec fn Mock.lacks_any(self, after: [Id]) -> Bool { after.any(id => not @holds(id)) }
+
+// Whether this is the right error for the first of these ids that isn't the mock's own.
+spec fn Mock.names_first_bad(self, error: SetupError, after: [Id]) -> Bool {
+  first_bad = after.first_where(id => not @holds(id))
+  match error {
+    :unknown_expectation(id) => first_bad == id and id.index >= @tallies.size
+    :foreign_expectation(id) => first_bad == id and id.index < @tallies.size
+    else => false
+  }
 }
 
 // Whether an expectation comes after just these others, and after the whole loop for any step.
@@ -204,9 +208,8 @@ fn Mock.add(
   wanted = workable_count(times, answers.length())
   earlier = @positions_of(after)
 
-  printed = Frozen.of(as_written([pattern]))
+  @tallies.push(Tally.new(kind, pattern, wanted, earlier))
   @expectations.push(Expectation { pattern, script: answers })
-  @tallies.push(Tally { printed, kind, count: wanted, after: earlier })
   proof order.order_is_kept(old @tallies, @tallies)
   proof adding_is_sound(old @tallies, @tallies)
   id_at(@tallies, @tallies.size - 1)
