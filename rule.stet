@@ -89,17 +89,20 @@ pub fn decide(tallies: [Tally], matched: [Bool]) -> Decision {
     }
 
     if not matched[index] or tally.kind != kind { continue }
-    id = id_at(tallies, index)
     begins_round = needs_new_round(tally, index, overtakers[index])
+    obstacle = obstacle_to(tallies, index, begins_round, awaited[index], overtakers) else {
+      round: Size? = if begins_round {
+        tally.round + 1
+      } else if tally.in_loop is none {
+        none
+      } else {
+        tally.round
+      }
 
-    // A loop's own steps don't make it too late for another round. Only what follows the loop does.
-    overtaker = overtakers[if begins_round { end_of(tallies, index) } else { index }]
-    obstacle = obstacle_to(tallies, index, begins_round, awaited[index], overtaker) else {
-      if tally.in_loop is none { return :assign(Assignment { id, round: none }) }
-      return :assign(Assignment { id, round: tally.round + if begins_round { 1 } else { 0 } })
+      return :assign(Assignment { id: id_at(tallies, index), round })
     }
 
-    refusals.push(Refusal { expectation: id, obstacle })
+    refusals.push(Refusal { expectation: id_at(tallies, index), obstacle })
   }
 
   :refuse(refusals)
@@ -134,21 +137,28 @@ fn obstacle_to(
   index: Size,
   begins_round: Bool,
   awaited: Size?,
-  overtaker: Size?,
+  overtakers: [Size?],
 ) -> Obstacle? {
   proved require are_loops_whole(tallies)
+    and index < tallies.size
+    and overtakers.size == tallies.size
 
   tally = tallies[index]
   if tally.kind is :forbidden { return :forbidden }
-  if (begins_round or tally.round == 0) and tally.has_no_rounds_left() { return :no_more_rounds }
+  if tally.has_no_rounds_left() and (begins_round or tally.round == 0) { return :no_more_rounds }
+
+  var overtaker = overtakers[index]
   if begins_round and tally.in_loop is some(group) {
     if short_step(tallies, group) is some(step) { return :too_early(id_at(tallies, step)) }
+
+    // A loop's own steps don't make it too late for another round. Only what follows the loop does.
+    overtaker = overtakers[group.last]
   } else if tally.is_full() {
     return :full
   }
 
-  if awaited is some(earlier) {
-    return :too_early(id_at(tallies, needed_for(tallies, earlier)))
+  if awaited is some(unmet) {
+    return :too_early(id_at(tallies, needed_for(tallies, unmet)))
   }
 
   if overtaker is some(later) { return :too_late(id_at(tallies, later)) }

@@ -3,7 +3,7 @@
 part proofs/tally
 
 import ./count { Count }
-import ./loops { Loop, are_loops_whole, end_of, first_of, last_of }
+import ./loops { Loop, are_loops_whole, first_of, last_of }
 import ./order { comes_before, none_began_early, points_backward }
 import ./quoting { as_written }
 import ./rule { Kind, is_its_round, is_open }
@@ -106,10 +106,11 @@ pub fn needed_for(tallies: [Tally], unmet: Size) -> Size {
 
 // If the expectation or the loop that begins at `start` isn't met, the expectation whose call it
 // needs next. Nothing begins at a loop's later steps, so a loop has one shortfall at most.
-pub fn shortfall_at(tallies: [Tally], start: Size) -> Size? {
-  if tallies[start].in_loop is some(group) and start != group.first { return none }
-  for index in start..end_of(tallies, start) + 1 {
-    if not is_met(tallies, index) { return needed_for(tallies, index) }
+pub inline fn shortfall_at(tallies: [Tally], start: Size) -> Size? {
+  group = tallies[start].in_loop else return if is_met(tallies, start) { none } else { start }
+  if start != group.first { return none }
+  for step in group.first..group.last + 1 {
+    if not is_met(tallies, step) { return needed_for(tallies, step) }
   }
 
   none

@@ -94,18 +94,17 @@ fn Mock.failure_of_last_call(self) -> UnexpectedCall {
   // Code may swallow thousands of these, and printing is slow, so only the call is printed anew.
   claim as_written.calls.size <= 1
 
-  var unmet = List<Size>()
+  var explanation = @explain_unexpected(@log.size - 1), unmet = 0
   for index, awaited in order.awaited(@tallies) {
-    if awaited is none and shortfall_at(@tallies, index) is some(needed) { unmet.push(needed) }
+    if awaited is not none { continue }
+    needed = shortfall_at(@tallies, index) else continue
+    unmet += 1
+    if unmet <= most_spelled_out {
+      explanation.add("\n  the mock is waiting for {@label(id_at(@tallies, needed))}")
+    }
   }
 
-  var explanation = @explain_unexpected(@log.size - 1)
-  named = unmet.first_items(most_spelled_out)
-  for index in named {
-    explanation.add("\n  the mock is waiting for {@label(id_at(@tallies, index))}")
-  }
-
-  left_out = unmet.size - named.size
+  left_out = unmet - most_spelled_out
   if left_out > 0 { explanation.add("\n  and is waiting for {left_out} more") }
   UnexpectedCall { explanation }
 }

@@ -87,10 +87,11 @@ pub fn Mock.problems(self) -> List<Problem> {
     }
 
     needed = shortfall_at(@tallies, index) else continue
-    id = id_at(@tallies, needed)
-    problems.push(
-      if @tallies[needed].lacks_calls() { :too_few_calls(id) } else { :too_few_rounds(id) }
-    )
+    if @tallies[needed].lacks_calls() {
+      problems.push(:too_few_calls(id_at(@tallies, needed)))
+    } else {
+      problems.push(:too_few_rounds(id_at(@tallies, needed)))
+    }
   }
 
   proof @is_satisfied_unless_short()
