@@ -102,6 +102,9 @@ pub fn decide(tallies: [Tally], matched: [Bool]) -> Decision {
       return :assign(Assignment { id: id_at(tallies, index), round })
     }
 
+    // These spare the proof a long search.
+    prove not is_open_in_round(tallies, index)
+    prove not may_begin_round(tallies, index)
     refusals.push(Refusal { expectation: id_at(tallies, index), obstacle })
   }
 

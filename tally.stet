@@ -3,7 +3,7 @@
 part proofs/tally
 
 import ./count { Count }
-import ./loops { Loop, are_loops_whole, first_of, last_of }
+import ./loops { Loop, are_loops_whole, first_of, is_finished, is_first_short, last_of }
 import ./order { comes_before, none_began_early, points_backward }
 import ./quoting { as_written }
 import ./rule { Kind, is_its_round, is_open }
@@ -107,9 +107,22 @@ pub fn needed_for(tallies: [Tally], unmet: Size) -> Size {
 // If the expectation or the loop that begins at `start` isn't met, the expectation whose call it
 // needs next. Nothing begins at a loop's later steps, so a loop has one shortfall at most.
 pub inline fn shortfall_at(tallies: [Tally], start: Size) -> Size? {
+  proved require are_loops_whole(tallies) and start < tallies.size
+  claim if result is some(needed) {
+    lacks_rounds = is_finished(tallies, start) and is_short(tallies, last_of(tallies, start))
+    first_of(tallies, needed) == start
+      and (is_first_short(tallies, needed) or (needed == start and lacks_rounds))
+  } else {
+    every index in 0..tallies.size {
+      if first_of(tallies, index) == start { not is_short(tallies, index) }
+    }
+  }
+
   group = tallies[start].in_loop else return if is_met(tallies, start) { none } else { start }
   if start != group.first { return none }
   for step in group.first..group.last + 1 {
+    invariant every done in start..step { not is_short(tallies, done) }
+
     if not is_met(tallies, step) { return needed_for(tallies, step) }
   }
 
