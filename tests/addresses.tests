@@ -13,10 +13,10 @@ Call is Shown {
   }
 }
 
-type Subject = Mock<Call, Int, Call>
+type WholeMock = Mock<Call, Int, Call>
 
 test "a report tells apart addresses that are printed whole" {
-  var gateway = Subject.new()
+  var gateway = WholeMock.new()
   gateway.expect_calls(:post("https://shop.example/charge"), [200])
   expect gateway.call(:post("https://shop.example/refund"), doubles.equal) fails _
   expect gateway.report() == """
@@ -29,7 +29,7 @@ test "a report tells apart addresses that are printed whole" {
 }
 
 test "ids tell apart addresses that are printed whole" {
-  var gateway = Subject.new(), mailer = Subject.new()
+  var gateway = WholeMock.new(), mailer = WholeMock.new()
   charge = gateway.expect_calls(:post("https://shop.example/charge"), [200])
   mailer.stub(:post("https://shop.example/ping"), [200])
   receipt = Call.post("https://shop.example/receipt")

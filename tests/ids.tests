@@ -3,17 +3,16 @@
 import doubles { Id, Mock }
 import sim
 import tasks
-
-type Subject = Mock<Text, Int, Text>
+import ./text_mock { TextMock }
 
 // Expects a call after these ids, and returns the words of the refusal, if there is one.
-fn refusal(edit mock: Subject, pattern: Str, after: [Id]) -> Text? {
+fn refusal(edit mock: TextMock, pattern: Str, after: [Id]) -> Text? {
   mock.expect_calls(pattern, [0], after: after) catch error { return "{error}" }
   none
 }
 
 test "a publish can't be ordered after another mock's commit" {
-  var db = Subject.new(), bus = Subject.new()
+  var db = TextMock.new(), bus = TextMock.new()
   commit = db.expect_calls("commit", [0])
   bus.stub("ping", [0])
   before = copy bus
@@ -22,7 +21,7 @@ test "a publish can't be ordered after another mock's commit" {
 }
 
 test "calls_to doesn't say that another mock's commit was never called" {
-  var db = Subject.new(), bus = Subject.new()
+  var db = TextMock.new(), bus = TextMock.new()
   commit = db.expect_calls("commit", [0])
   bus.stub("ping", [0])
   sim.allow_panics(1)
@@ -42,7 +41,7 @@ test "an id from a mock of another type is refused" {
 }
 
 test "copies share the ids from before they were copied, and not the later ones" {
-  var original = Subject.new()
+  var original = TextMock.new()
   open = original.expect_calls("open", [0])
   var reader = copy original, writer = copy original
   read = reader.expect_calls("read", [0])
@@ -55,7 +54,7 @@ test "copies share the ids from before they were copied, and not the later ones"
 }
 
 test "two mocks with the same pattern at the same position can't be told apart" {
-  var one = Subject.new(), other = Subject.new()
+  var one = TextMock.new(), other = TextMock.new()
   open = one.expect_calls("open", [0])
   other.expect_calls("open", [0])
   expect refusal(edit other, "close", [open]) is none
@@ -70,7 +69,7 @@ test "an id goes by how its pattern prints, and not by what it equals" {
 }
 
 test "an id in the log is the one that setup returned" {
-  var mock = Subject.new()
+  var mock = TextMock.new()
   open = mock.expect_calls("open", [0])
   _ = mock.call("open", doubles.equal)
   logged = mock.log[0].expectation() else panic("the call was expected")
@@ -80,7 +79,7 @@ test "an id in the log is the one that setup returned" {
 }
 
 test "a bad count or script is reported first, and then the first bad id" {
-  var mock = Subject.new(), other = Subject.new()
+  var mock = TextMock.new(), other = TextMock.new()
   own = mock.expect_calls("open", [0])
   foreign = other.expect_calls("read", [0])
   unknown = other.expect_calls("write", [0])
@@ -114,7 +113,7 @@ fn Given.refusal_by(self, patterns: [Text]) -> Text? {
 }
 
 // A mock, and the pattern and the id that it has at each position.
-data Tracked { mock: Subject, patterns: List<Text> = [], ids: List<Id> = [] }
+data Tracked { mock: TextMock, patterns: List<Text> = [], ids: List<Id> = [] }
 
 fn Tracked.added(edit self, id: Id, pattern: Str) -> Given {
   @patterns.push(pattern)
@@ -135,7 +134,7 @@ fn Tracked.add_after(edit self, pattern: Str, after: [Given]) -> Given? {
 }
 
 // Every id that can be read from the log or the problems.
-fn ids_shown_by(mock: Subject) -> List<Id> {
+fn ids_shown_by(mock: TextMock) -> List<Id> {
   var ids = mock.log.filter_map(entry => entry.expectation())
   for entry in mock.log {
     :unexpected(refusals) = entry.outcome else continue
@@ -153,7 +152,7 @@ fn ids_shown_by(mock: Subject) -> List<Id> {
 }
 
 test "any mock takes just the ids that match it" (texts: [Text; 3], actions: List<Action>) {
-  var mocks = List.filled(3, Tracked { mock: Subject.new() }), given = List<Given>()
+  var mocks = List.filled(3, Tracked { mock: TextMock.new() }), given = List<Given>()
   for action in actions {
     match action {
       :stub(at, which) => {

@@ -1,12 +1,12 @@
 // The ways that README.md says a mock can mislead a test.
 import doubles { Step }
-import ./batches { Subject, send, send_through }
+import ./text_mock { TextMock, send, send_through }
 
 port Db {
   run(statement: Str) -> Int?
 }
 
-type FakeDb { mock: Subject }
+type FakeDb { mock: TextMock }
 
 FakeDb is Db {
   fn run(edit self, statement: Str) -> Int? {
@@ -15,7 +15,7 @@ FakeDb is Db {
 }
 
 test "a fake behind a port holds a copy, so the original mock sees none of the calls" {
-  var mock = Subject.new()
+  var mock = TextMock.new()
   mock.forbid("drop")
   with Db = FakeDb { mock } {
     expect Db.run("drop") is none
@@ -31,7 +31,7 @@ test "a fake behind a port holds a copy, so the original mock sees none of the c
 }
 
 test "an expectation with no upper limit takes the calls meant for a later one like it" {
-  var mock = Subject.new()
+  var mock = TextMock.new()
   mock.expect_next("a", [1], times: :at_least(1))
   mock.expect_next("a", [2])
   expect send(edit mock, "a a a") == [1, 1, 1]
@@ -39,7 +39,7 @@ test "an expectation with no upper limit takes the calls meant for a later one l
 }
 
 test "an expectation with an exact count leaves the next call to a later one like it" {
-  var mock = Subject.new()
+  var mock = TextMock.new()
   mock.expect_next("a", [1], times: :exactly(2))
   mock.expect_next("a", [2])
   expect send(edit mock, "a a a") == [1, 1, 2]
@@ -47,14 +47,14 @@ test "an expectation with an exact count leaves the next call to a later one lik
 }
 
 test "added replies can meet an expectation that passes on, so the real function never runs" {
-  var mock = Subject.new(), runs = 0
+  var mock = TextMock.new(), runs = 0
   mock.add_replies(mock.expect_calls("a", [1], ending: :pass_on), [2])
   expect send_through(edit mock, "a a", edit runs) == [1, 2]
   expect runs == 0 and mock.verify() succeeds
 }
 
 test "if a retry's sleep is optional, code that never sleeps verifies" {
-  var mock = Subject.new()
+  var mock = TextMock.new()
   ids = mock.expect_loop([Step("charge", [1, 2, 3]), Step("sleep", [0], times: :at_most(1))])
   expect send(edit mock, "charge charge charge") == [1, 2, 3]
   expect mock.rounds_begun(ids[0]) == 3 and mock.verify() succeeds

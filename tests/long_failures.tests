@@ -1,15 +1,15 @@
 // A failure names up to five that the mock is waiting for, and counts the rest.
 import doubles { Mock }
-import ./batches { Subject, send, steps }
+import ./text_mock { TextMock, send, steps }
 
 // What the failure of this call says. The call has to be unexpected.
-fn failure_of(edit mock: Subject, call: Str) -> Text {
+fn failure_of(edit mock: TextMock, call: Str) -> Text {
   _ = mock.call(call, doubles.equal) catch failure { return failure.explanation }
   panic("the call was taken")
 }
 
 test "the five that were added first are named, and the report still lists them all" {
-  var mock = Subject.new()
+  var mock = TextMock.new()
   for call in "a b c d e f g".words() { mock.expect_calls(call, [0]) }
   expect failure_of(edit mock, "x") == """
     call 1, "x", was unexpected
@@ -48,7 +48,7 @@ test "the five that were added first are named, and the report still lists them 
 }
 
 test "a loop counts as one, and what's itself waiting isn't counted" {
-  var mock = Subject.new()
+  var mock = TextMock.new()
   for _ in 0..6 { mock.expect_loop(steps(["a", "b"])) }
   mock.expect_next("close", [0])
   expect failure_of(edit mock, "x") == """

@@ -1,16 +1,15 @@
 // Beyond five, reasons and waiting expectations are counted and not spelled out.
-import doubles { Mock, UnexpectedCall }
-
-type Subject = Mock<Text, Int, Text>
+import doubles { UnexpectedCall }
+import ./text_mock { TextMock }
 
 // Makes a call, and returns what its failure says, if it has one.
-fn make(edit mock: Subject, call: Str) -> ignorable Text? {
+fn make(edit mock: TextMock, call: Str) -> ignorable Text? {
   _ = mock.call(call, doubles.equal) catch UnexpectedCall(failure) { return failure.explanation }
   none
 }
 
 fn one_call_too_many(expectations: Size) -> Text? {
-  var mock = Subject.new()
+  var mock = TextMock.new()
   for _ in 0..expectations { mock.expect_calls("a", [0]) }
   for _ in 0..expectations { make(edit mock, "a") }
   make(edit mock, "a")
@@ -36,7 +35,7 @@ test "of six that are full, the last is named" {
 }
 
 test "of six that are forbidden, the first is named" {
-  var mock = Subject.new()
+  var mock = TextMock.new()
   for _ in 0..6 { mock.forbid("a") }
   expect make(edit mock, "a") == """
     call 1, "a", was unexpected
@@ -46,7 +45,7 @@ test "of six that are forbidden, the first is named" {
 }
 
 test "the two reasons keep their order, and being too late goes with being full" {
-  var mock = Subject.new()
+  var mock = TextMock.new()
   gate = mock.expect_calls("gate", [0])
   for _ in 0..3 { mock.expect_calls("a", [0], after: [gate]) }
   for _ in 0..2 { mock.expect_calls("a", []) }
@@ -69,8 +68,8 @@ fn write_or_read(step: Int) -> Str {
   if step % 2 == 0 { "write" } else { "read" }
 }
 
-fn sequence(steps: Size) -> Subject {
-  var mock = Subject.new()
+fn sequence(steps: Size) -> TextMock {
+  var mock = TextMock.new()
   for step in 0..steps { mock.expect_next(write_or_read(step), [0]) }
   mock
 }
@@ -121,7 +120,7 @@ test "six steps that are waiting are counted" {
 }
 
 test "expectations in no order are all listed" {
-  var mock = Subject.new(), lines = ""
+  var mock = TextMock.new(), lines = ""
   for number in 1..=7 {
     mock.expect_calls("a", [0])
     lines.add("#{number} \"a\" wanted 1 call, and got 0\n")

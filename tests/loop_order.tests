@@ -1,5 +1,5 @@
 import doubles { Step }
-import ./batches { Subject, database, reasons, send, steps }
+import ./text_mock { TextMock, database, reasons, send, steps }
 
 test "a loop goes round between the steps on either side of it" {
   var mock = database()
@@ -12,8 +12,8 @@ test "a loop goes round between the steps on either side of it" {
 }
 
 // Two rounds of "charge" and "sleep", and then a last "charge".
-fn retries() -> Subject {
-  var mock = Subject.new()
+fn retries() -> TextMock {
+  var mock = TextMock.new()
   mock.expect_next_loop([Step("charge", [1, 2]), Step("sleep", [0])], rounds: :exactly(2))
   mock.expect_next("charge", [3])
   mock
@@ -39,15 +39,15 @@ test "an unfinished round holds up the next round and what follows, and no reply
 }
 
 test "a loop with rounds left takes a call that a later expectation also matches" {
-  var mock = Subject.new()
+  var mock = TextMock.new()
   mock.expect_next_loop([Step("charge", [1]), Step("sleep", [0])])
   mock.expect_next("charge", [3])
   expect send(edit mock, "charge sleep charge") == [1, 0, 1] and mock.verify() fails _
 }
 
 // "reset", then any number of rounds of "select" and "poll", then "read".
-fn sensor() -> Subject {
-  var mock = Subject.new()
+fn sensor() -> TextMock {
+  var mock = TextMock.new()
   mock.expect_next("reset", [0])
   mock.expect_next_loop(
     [Step("select", [0]), Step("poll", [1, 2, 3], times: :between(1, 2), ending: :start_over)],
@@ -74,7 +74,7 @@ test "a step's replies run on from round to round" {
 }
 
 test "to come after any step is to come after its whole loop, and no other" {
-  var mock = Subject.new()
+  var mock = TextMock.new()
   files = mock.expect_loop(steps(["open", "close"]))
   mock.expect_loop(steps(["lock", "unlock"]))
   mock.expect_calls("done", [0], after: [files[0]])
@@ -84,7 +84,7 @@ test "to come after any step is to come after its whole loop, and no other" {
 }
 
 test "waiting for a loop that's short of rounds is waiting for its first step" {
-  var mock = Subject.new()
+  var mock = TextMock.new()
   files = mock.expect_loop(steps(["open", "close"]), rounds: :at_least(2))
   mock.expect_loop(steps(["lock", "unlock"]), after: [files[0]])
   expect reasons(mock, each("lock", "open close lock"))
@@ -94,7 +94,7 @@ test "waiting for a loop that's short of rounds is waiting for its first step" {
 }
 
 test "what's added after a round has begun waits for that round" {
-  var mock = Subject.new()
+  var mock = TextMock.new()
   mock.expect_loop(steps(["open", "close"]), rounds: :any_number)
   send(edit mock, "open")
   mock.expect_next("done", [1])

@@ -1,5 +1,5 @@
 import doubles { Rounds, Step, UnexpectedCall }
-import ./batches { Subject, database, reasons, send, steps }
+import ./text_mock { TextMock, database, reasons, send, steps }
 
 test "a forgotten commit is one problem of the loop's, and holds up the close" {
   var mock = database()
@@ -57,7 +57,7 @@ test "a loop that hasn't begun is short of rounds, and is waited for by its firs
 }
 
 fn shortfall(rounds: Rounds, calls: Str) -> Text {
-  var mock = Subject.new()
+  var mock = TextMock.new()
   mock.expect_loop([Step("a", [0]), Step("b", [0], times: :between(2, 3)), Step("c", [0])], rounds)
   send(edit mock, calls)
   expect mock.problems().size == 1
@@ -79,7 +79,7 @@ test "a reason still gives the step's limit once another round has begun" {
 }
 
 test "having begun every round comes before any other reason of a first step" {
-  var mock = Subject.new()
+  var mock = TextMock.new()
   mock.expect_next_loop(
     [Step("a", [0], times: :at_least(1)), Step("b", [0], times: :at_most(1))],
     :at_most(1),
@@ -92,8 +92,8 @@ test "having begun every round comes before any other reason of a first step" {
 }
 
 // "reset", and then loops of "a" and "b".
-fn loops_after_reset(loops: Size, rounds: Rounds = :at_least(1)) -> Subject {
-  var mock = Subject.new()
+fn loops_after_reset(loops: Size, rounds: Rounds = :at_least(1)) -> TextMock {
+  var mock = TextMock.new()
   mock.expect_next("reset", [0])
   for _ in 0..loops { mock.expect_next_loop(steps(["a", "b"]), rounds) }
   mock
@@ -117,7 +117,7 @@ test "among many reasons, having no more rounds counts as being full" {
 }
 
 test "a step of a loop that allows no rounds says so, before, at and after its place in a sequence" {
-  var mock = Subject.new()
+  var mock = TextMock.new()
   mock.expect_next("open", [1])
   mock.expect_next_loop(steps(["a", "b"]), each(:exactly(0), :at_most(0), :between(0, 0)))
   mock.expect_next("close", [2])
@@ -129,7 +129,7 @@ test "a step of a loop that allows no rounds says so, before, at and after its p
 }
 
 test "allowing no rounds comes before a step's own count" {
-  var mock = Subject.new()
+  var mock = TextMock.new()
   mock.expect_loop([Step("a", [0]), Step("b", [0], times: :exactly(0))], :exactly(0))
   expect reasons(mock, "b") == [`#2 "b" matched it, but its loop allows no more than 0 rounds`]
 }

@@ -1,8 +1,8 @@
 import doubles { Id, Rounds, Step }
-import ./batches { Subject, send, steps }
+import ./text_mock { TextMock, send, steps }
 
 test "each step has its own id, pattern and replies, and they're a sequence" {
-  var mock = Subject.new()
+  var mock = TextMock.new()
   mock.expect_next("connect", [1])
   ids = mock.expect_next_loop([Step("begin", [2]), Step("write", [3, 4], times: :at_least(1))])
   expect "{ids}" == "[#2, #3]"
@@ -12,7 +12,7 @@ test "each step has its own id, pattern and replies, and they're a sequence" {
 
 // The words of a loop's refusal, which has to leave the mock as it was.
 fn refusal(body: [Step<Text, Int>], rounds: Rounds = :at_least(1), after: [Id] = []) -> Text {
-  var mock = Subject.new()
+  var mock = TextMock.new()
   mock.expect_next("connect", [0])
   before = copy mock
   mock.expect_loop(body, rounds, after) catch error {
@@ -25,7 +25,7 @@ fn refusal(body: [Step<Text, Int>], rounds: Rounds = :at_least(1), after: [Id] =
 }
 
 fn ids_from_elsewhere() -> List<Id> {
-  var other = Subject.new()
+  var other = TextMock.new()
   other.expect_loop(steps(["open", "close"]))
 }
 

@@ -1,8 +1,8 @@
 import doubles { Ending, Id, Step, Times }
-import ./batches { Subject, reasons, send, send_through, steps }
+import ./text_mock { TextMock, reasons, send, send_through, steps }
 
 test "a stub gives the rest of its replies, and then the added ones" {
-  var mock = Subject.new()
+  var mock = TextMock.new()
   lookup = mock.stub("lookup", [1, 2])
   expect send(edit mock, "lookup") == [1]
   mock.add_replies(lookup, [3, 4])
@@ -12,7 +12,7 @@ test "a stub gives the rest of its replies, and then the added ones" {
 }
 
 test "a stub starts over when the longer script runs out" {
-  var mock = Subject.new()
+  var mock = TextMock.new()
   id = mock.stub("a", [1], ending: :start_over)
   mock.add_replies(id, [2])
   mock.add_replies(id, [3])
@@ -20,7 +20,7 @@ test "a stub starts over when the longer script runs out" {
 }
 
 test "a stub passes calls on when the longer script runs out" {
-  var mock = Subject.new(), runs = 0
+  var mock = TextMock.new(), runs = 0
   id = mock.stub("a", [1], ending: :pass_on)
   mock.add_replies(id, [2])
   expect send_through(edit mock, "a a a", edit runs) == [1, 2, 99]
@@ -28,7 +28,7 @@ test "a stub passes calls on when the longer script runs out" {
 }
 
 test "an expectation keeps the count that was taken from its replies at setup" {
-  var mock = Subject.new()
+  var mock = TextMock.new()
   mock.add_replies(mock.expect_calls("charge", [1]), [2])
   expect send(edit mock, "charge") == [1]
   expect mock.verify() succeeds
@@ -36,13 +36,13 @@ test "an expectation keeps the count that was taken from its replies at setup" {
 }
 
 test "an expectation with room for another call gives the added reply" {
-  var mock = Subject.new()
+  var mock = TextMock.new()
   mock.add_replies(mock.expect_calls("charge", [1], times: :at_least(1)), [2])
   expect send(edit mock, "charge charge") == [1, 2]
 }
 
 test "a step that's given a reply keeps its round, and the other step keeps its script" {
-  var mock = Subject.new()
+  var mock = TextMock.new()
   ids = mock.expect_loop([Step("select", [0]), Step("poll", [1, 2])])
   expect send(edit mock, "select poll select") == [0, 1, 0]
   report = mock.report()
@@ -53,7 +53,7 @@ test "a step that's given a reply keeps its round, and the other step keeps its 
 }
 
 // The words of the refusal, which has to leave the mock as it was.
-fn refusal(edit mock: Subject, id: Id, take replies: List<Int>) -> Text {
+fn refusal(edit mock: TextMock, id: Id, take replies: List<Int>) -> Text {
   before = copy mock
   mock.add_replies(id, replies) catch error {
     expect mock == before
@@ -64,7 +64,7 @@ fn refusal(edit mock: Subject, id: Id, take replies: List<Int>) -> Text {
 }
 
 test "no replies are refused first, then another mock's id, and then a forbidden pattern's" {
-  var mock = Subject.new(), other = Subject.new()
+  var mock = TextMock.new(), other = TextMock.new()
   stubbed = mock.stub("a", [1])
   forbidden = mock.forbid("b")
   other.stub("a", [1])
@@ -81,7 +81,7 @@ test "no replies are refused first, then another mock's id, and then a forbidden
 }
 
 test "a mock and its copy can be given different replies by the one id" {
-  var original = Subject.new()
+  var original = TextMock.new()
   id = original.stub("a", [1])
   var copied = copy original
   original.add_replies(id, [2])
@@ -91,7 +91,7 @@ test "a mock and its copy can be given different replies by the one id" {
 }
 
 test "a stub that has been repeating its last reply skips none of the added ones" {
-  var mock = Subject.new()
+  var mock = TextMock.new()
   id = mock.stub("a", [1])
   expect send(edit mock, "a a a") == [1, 1, 1]
   mock.add_replies(id, [2, 3])
@@ -102,7 +102,7 @@ test "a stub that has been repeating its last reply skips none of the added ones
 }
 
 test "a stub that has started over finishes its pass, and goes on to the added replies" {
-  var mock = Subject.new()
+  var mock = TextMock.new()
   id = mock.stub("a", [1, 2], ending: :start_over)
   expect send(edit mock, "a a a") == [1, 2, 1]
   mock.add_replies(id, [3])
@@ -112,7 +112,7 @@ test "a stub that has started over finishes its pass, and goes on to the added r
 }
 
 test "a stub that has been passing calls on gives the added replies, and then passes on again" {
-  var mock = Subject.new(), runs = 0
+  var mock = TextMock.new(), runs = 0
   id = mock.stub("a", [], ending: :pass_on)
   expect send_through(edit mock, "a a", edit runs) == [99, 99]
   mock.add_replies(id, [1, 2])
@@ -121,7 +121,7 @@ test "a stub that has been passing calls on gives the added replies, and then pa
 }
 
 test "a stub that has been passing calls on needs no real function for the added replies" {
-  var mock = Subject.new(), runs = 0
+  var mock = TextMock.new(), runs = 0
   id = mock.stub("a", [1], ending: :pass_on)
   expect send_through(edit mock, "a a a", edit runs) == [1, 99, 99]
   mock.add_replies(id, [2, 3])
@@ -136,7 +136,7 @@ test "a stub that has been passing calls on needs no real function for the added
 }
 
 test "a step that ran out in an earlier round skips none of the added replies" {
-  var mock = Subject.new()
+  var mock = TextMock.new()
   ids = mock.expect_loop([Step("select", [0]), Step("poll", [1])])
   expect send(edit mock, "select poll select poll select") == [0, 1, 0, 1, 0]
   mock.add_replies(ids[1], [2, 3])
@@ -144,7 +144,7 @@ test "a step that ran out in an earlier round skips none of the added replies" {
 }
 
 test "a call that lacked a reply stays unexpected, and uses up none of the added ones" {
-  var mock = Subject.new()
+  var mock = TextMock.new()
   id = mock.stub("a", [1], ending: :pass_on)
   expect send(edit mock, "a a") == [1, none]
   report = mock.report()
@@ -154,14 +154,14 @@ test "a call that lacked a reply stays unexpected, and uses up none of the added
 }
 
 test "an expectation that was set up with no replies wants no calls, and can't be given any" {
-  var mock = Subject.new()
+  var mock = TextMock.new()
   lookup = mock.expect_calls("lookup", [])
   expect refusal(edit mock, lookup, [42]) == "#1 allows no calls, so it gives no replies"
   expect refusal(edit mock, lookup, []) == "the script has no reply to give"
 }
 
 test "an expectation whose count allows no calls refuses replies, and still takes no call" {
-  var mock = Subject.new()
+  var mock = TextMock.new()
   times: Times = each(:exactly(0), :at_most(0), :between(0, 0))
   id = mock.expect_calls("a", List.filled(each(0, 1), 0), times, ending: each(Ending.all))
   expect refusal(edit mock, id, [42]) == "#1 allows no calls, so it gives no replies"
@@ -171,7 +171,7 @@ test "an expectation whose count allows no calls refuses replies, and still take
 }
 
 test "each step of a loop that allows no rounds refuses replies" {
-  var mock = Subject.new()
+  var mock = TextMock.new()
   ids = mock.expect_loop(steps(["a", "b"]), each(:exactly(0), :at_most(0), :between(0, 0)))
   expect refusal(edit mock, ids[0], [42]) == "#1 allows no calls, so it gives no replies"
   expect refusal(edit mock, ids[1], [42]) == "#2 allows no calls, so it gives no replies"
@@ -181,7 +181,7 @@ test "each step of a loop that allows no rounds refuses replies" {
 }
 
 test "a step that allows no calls refuses replies, and the rest of its loop accepts them" {
-  var mock = Subject.new()
+  var mock = TextMock.new()
   ids = mock.expect_loop([Step("a", [0]), Step("b", [0], times: :exactly(0))])
   expect refusal(edit mock, ids[1], [42]) == "#2 allows no calls, so it gives no replies"
   expect refusal(edit mock, ids[1], []) == "the script has no reply to give"
@@ -189,13 +189,13 @@ test "a step that allows no calls refuses replies, and the rest of its loop acce
 }
 
 test "another mock's id is refused as that, even where this mock allows no calls" {
-  var mock = Subject.new(), other = Subject.new()
+  var mock = TextMock.new(), other = TextMock.new()
   mock.expect_calls("a", [])
   expect refusal(edit mock, other.expect_calls("b", []), [42]) == "#1 belongs to another mock"
 }
 
 test "an expectation that passes on waits for its call, and accepts replies even once it's full" {
-  var mock = Subject.new()
+  var mock = TextMock.new()
   lookup = mock.expect_calls("lookup", [], ending: :pass_on)
   mock.add_replies(lookup, [42])
   expect mock.verify() fails _
@@ -206,7 +206,7 @@ test "an expectation that passes on waits for its call, and accepts replies even
 }
 
 test "what has only become too late, or has had all its rounds, still accepts replies" {
-  var mock = Subject.new()
+  var mock = TextMock.new()
   skipped = mock.expect_next("a", [0], times: :any_number)
   ids = mock.expect_next_loop(steps(["b", "c"]), :exactly(1))
   send(edit mock, "b c")

@@ -1,5 +1,5 @@
 import doubles { Refusal, UnexpectedCall }
-import ./batches { Subject }
+import ./text_mock { TextMock }
 import ./shop { Call, Gateway, Reply, matches, send }
 
 data NoSuchCharge {}
@@ -73,12 +73,12 @@ test "a call that only lacks a real function isn't blamed on an expectation that
     == :unexpected([Refusal { expectation: rest, obstacle: :no_real_function }])
 }
 
-fn through_both(edit outer: Subject, edit inner: Subject, call: Str) -> Int {
+fn through_both(edit outer: TextMock, edit inner: TextMock, call: Str) -> Int {
   outer.call_through(call, doubles.equal, passed => inner.call(passed, doubles.equal))
 }
 
 test "a mock can pass calls on to another, whose failure isn't the outer mock's problem" {
-  var outer = Subject.new(), inner = Subject.new()
+  var outer = TextMock.new(), inner = TextMock.new()
   outer.expect_calls("a", [1], times: :exactly(3), ending: :pass_on)
   inner.expect_calls("a", [2])
   expect through_both(edit outer, edit inner, "a") == 1

@@ -1,5 +1,6 @@
-import doubles { Id, Mock, NotVerified, Times, UnexpectedCall }
+import doubles { Id, NotVerified, Times, UnexpectedCall }
 import ./shop { Gateway, Reply, id_from_elsewhere, matches, send }
+import ./text_mock { TextMock }
 
 test "a mock that's satisfied has nothing to report" {
   var gateway = Gateway.new()
@@ -157,7 +158,7 @@ test "a long explanation spells out or counts everything" {
 }
 
 test "a call or a pattern that's plain text is quoted, so a space or a line break in it shows" {
-  var lookup = Mock<Text, Int, Text>.new()
+  var lookup = TextMock.new()
   lookup.expect_calls("ann", [1])
   lookup.forbid("")
   for name in ["ann ", "", "bo\ncy"] { expect lookup.call(name, doubles.equal) fails _ }

@@ -1,12 +1,12 @@
 import doubles { Rounds, Step }
 import sim
 import tasks
-import ./batches { Subject, send, steps }
+import ./text_mock { TextMock, send, steps }
 
-fn rounds_of(mock: Subject) -> List<Size?> { mock.log.map(entry => entry.round) }
+fn rounds_of(mock: TextMock) -> List<Size?> { mock.log.map(entry => entry.round) }
 
 test "a loop goes round as often as the code does" {
-  var mock = Subject.new()
+  var mock = TextMock.new()
   ids = mock.expect_loop(steps(["begin", "write", "commit"]))
   expect mock.rounds_begun(ids[0]) == 0 and mock.verify() fails _
 
@@ -20,21 +20,21 @@ test "a loop goes round as often as the code does" {
 }
 
 test "the steps can't come in any order" {
-  var mock = Subject.new()
+  var mock = TextMock.new()
   mock.expect_loop(steps(["begin", "write", "commit"]))
   expect send(edit mock, "commit write begin begin write") == [none, none, 0, none, 0]
   expect rounds_of(mock) == [none, none, 1, none, 1]
 }
 
 test "a call to the first step stays in the latest round while there's room" {
-  var mock = Subject.new()
+  var mock = TextMock.new()
   mock.expect_loop([Step("a", [0], times: :between(1, 2))])
   send(edit mock, "a a a")
   expect rounds_of(mock) == [1, 1, 2] and mock.verify() succeeds
 }
 
 test "the first step begins a round once a later step has closed it" {
-  var mock = Subject.new()
+  var mock = TextMock.new()
   mock.expect_loop([Step("a", [0], times: :at_least(1)), Step("b", [0], times: :at_most(1))])
   send(edit mock, "a a b a a a b")
   expect rounds_of(mock) == [1, 1, 1, 2, 2, 2, 2] and mock.verify() succeeds
@@ -42,7 +42,7 @@ test "the first step begins a round once a later step has closed it" {
 
 // Which numbers of rounds verify, of 0 to 4.
 fn rounds_that_verify(rounds: Rounds) -> List<Int> {
-  var mock = Subject.new(), verified = List<Int>()
+  var mock = TextMock.new(), verified = List<Int>()
   mock.expect_loop(steps(["a", "b"]), rounds)
   for done in 0..=4 {
     if mock.report() == "" { verified.push(done) }
@@ -62,7 +62,7 @@ test rounds_that_verify {
 }
 
 test "a step wants one call in a round, unless it asks for its whole script" {
-  var mock = Subject.new()
+  var mock = TextMock.new()
   mock.expect_loop([Step("a", [1, 2]), Step("b", [3, 4], :whole_script, :start_over)])
   expect send(edit mock, "a b b a b b a b b") == [1, 3, 4, 2, 3, 4, 2, 3, 4]
   expect mock.verify() succeeds
@@ -71,7 +71,7 @@ test "a step wants one call in a round, unless it asks for its whole script" {
 data Broken {}
 
 test "a call that's passed on has its round, and one that can't be begins none" {
-  var mock = Subject.new()
+  var mock = TextMock.new()
   ids = mock.expect_loop([Step("a", [1], ending: :pass_on)])
   expect send(edit mock, "a a") == [1, none] and mock.rounds_begun(ids[0]) == 1
   expect mock.call_through("a", doubles.equal, _ => 7) == 7
@@ -80,7 +80,7 @@ test "a call that's passed on has its round, and one that can't be begins none" 
 }
 
 test "rounds_begun stops the test for an id that isn't a step of this mock" {
-  var mock = Subject.new(), other = Subject.new()
+  var mock = TextMock.new(), other = TextMock.new()
   mock.expect_loop(steps(["a"]))
   id = each(mock.expect_calls("b", [0]), other.expect_loop(steps(["c"]))[0])
   sim.allow_panics(1)

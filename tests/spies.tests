@@ -1,5 +1,5 @@
 import doubles { Spy }
-import ./batches { Subject }
+import ./text_mock { TextMock }
 
 data Overdrawn { short_by: Int }
 
@@ -25,7 +25,7 @@ test "a spy can watch a function that has no arguments or result, and uses a por
 }
 
 test "a spy can watch a mock, and passes on its failure" {
-  var spy = Spy<Text, Int>.new(), mock = Subject.new()
+  var spy = Spy<Text, Int>.new(), mock = TextMock.new()
   mock.expect_calls("a", [1])
   words = """
     call 1, "x", was unexpected

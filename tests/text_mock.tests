@@ -1,7 +1,7 @@
-// What the tests of loops share. Calls are text, and are their own patterns.
+// A mock that many tests share. Its calls are text, and are their own patterns.
 import doubles { Mock, Step }
 
-pub type Subject = Mock<Text, Int, Text>
+pub type TextMock = Mock<Text, Int, Text>
 
 // A step for each call, with one reply and the default count.
 pub fn steps(calls: [Str]) -> List<Step<Text, Int>> {
@@ -9,7 +9,7 @@ pub fn steps(calls: [Str]) -> List<Step<Text, Int>> {
 }
 
 // Makes each call, as code that swallows failures would. An unexpected call's reply is none.
-pub fn send(edit mock: Subject, calls: Str) -> ignorable List<Int?> {
+pub fn send(edit mock: TextMock, calls: Str) -> ignorable List<Int?> {
   var replies = List<Int?>()
   for call in calls.words() {
     replies.push(some(mock.call(call, doubles.equal)) catch _ { none })
@@ -19,7 +19,7 @@ pub fn send(edit mock: Subject, calls: Str) -> ignorable List<Int?> {
 }
 
 // Makes each call with a real function that returns 99, and counts the times that it runs.
-pub fn send_through(edit mock: Subject, calls: Str, edit runs: Int) -> List<Int> {
+pub fn send_through(edit mock: TextMock, calls: Str, edit runs: Int) -> List<Int> {
   calls.words().map(call => mock.call_through(call, doubles.equal, _ => {
     runs += 1
     99
@@ -27,8 +27,8 @@ pub fn send_through(edit mock: Subject, calls: Str, edit runs: Int) -> List<Int>
 }
 
 // "connect", then a loop of "begin", "write" (at least one call) and "commit", then "close".
-pub fn database() -> Subject {
-  var mock = Subject.new()
+pub fn database() -> TextMock {
+  var mock = TextMock.new()
   mock.expect_next("connect", [0])
   mock.expect_next_loop([
     Step("begin", [0]),
@@ -40,7 +40,7 @@ pub fn database() -> Subject {
 }
 
 // The reasons that are given for the last of these calls, which has to be unexpected.
-pub fn reasons(take mock: Subject, calls: Str) -> List<Text> {
+pub fn reasons(take mock: TextMock, calls: Str) -> List<Text> {
   (earlier, last) = " {calls}".cut_last(' ')
   send(edit mock, earlier)
   _ = mock.call(last else "", doubles.equal) catch failure {
