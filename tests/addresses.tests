@@ -1,6 +1,7 @@
 // Stet prints a web address without its path and query, and reports and ids see only what's
 // printed.
 import doubles { Mock }
+import ./errors { failure_of }
 
 // This prints its address whole, as README.md advises.
 type Call = post(Url)
@@ -44,7 +45,7 @@ test "neither a failure nor a report reveals what an address hides" {
   var gateway = MaskedMock.new()
   gateway.expect_calls(:post("https://shop.example/charge?key=secret"), [200])
   refund = MaskedCall.post("https://shop.example/refund?key=secret")
-  failure = "{gateway.call(refund, doubles.equal)}" catch error { "{error}" }
+  failure = failure_of(edit gateway, refund, doubles.equal) else panic("the call was taken")
   for said in [failure, gateway.report()] {
     expect said.starts_with("call 1, {refund}, was unexpected")
     expect not ["charge", "refund", "secret"].any(hidden => said.contains(hidden))

@@ -1,17 +1,12 @@
 // A failure names up to five that the mock is waiting for, and counts the rest.
-import doubles { Mock }
+import doubles { Mock, equal }
+import ./errors { failure_of }
 import ./text_mock { TextMock, send, steps }
-
-// What the failure of this call says. The call has to be unexpected.
-fn failure_of(edit mock: TextMock, call: Str) -> Text {
-  _ = mock.call(call, doubles.equal) catch failure { return failure.explanation }
-  panic("the call was taken")
-}
 
 test "the five that were added first are named, and the report still lists them all" {
   var mock = TextMock.new()
   for call in "a b c d e f g".words() { mock.expect_calls(call, [0]) }
-  expect failure_of(edit mock, "x") == """
+  expect failure_of(edit mock, "x", equal) == """
     call 1, "x", was unexpected
       no pattern matched it
       the mock is waiting for #1 "a"
@@ -24,7 +19,7 @@ test "the five that were added first are named, and the report still lists them 
   expect mock.report().count("wanted 1 call, and got 0") == 7
 
   send(edit mock, "b")
-  expect failure_of(edit mock, "x") == """
+  expect failure_of(edit mock, "x", equal) == """
     call 3, "x", was unexpected
       no pattern matched it
       the mock is waiting for #1 "a"
@@ -36,7 +31,7 @@ test "the five that were added first are named, and the report still lists them 
     """
 
   send(edit mock, "a")
-  expect failure_of(edit mock, "x") == """
+  expect failure_of(edit mock, "x", equal) == """
     call 5, "x", was unexpected
       no pattern matched it
       the mock is waiting for #3 "c"
@@ -51,7 +46,7 @@ test "a loop counts as one, and what's itself waiting isn't counted" {
   var mock = TextMock.new()
   for _ in 0..6 { mock.expect_loop(steps(["a", "b"])) }
   mock.expect_next("close", [0])
-  expect failure_of(edit mock, "x") == """
+  expect failure_of(edit mock, "x", equal) == """
     call 1, "x", was unexpected
       no pattern matched it
       the mock is waiting for #1 "a"
@@ -73,7 +68,7 @@ test "code that misplaces each page of a 4 MB image, and swallows the failures, 
   for number in 0..1024 { flash.expect_calls(:write_page(number, page(number)), [0]) }
   for number in 0..1024 {
     misplaced = FlashCall.write_page(number + 1, page(number))
-    said = "{flash.call(misplaced, doubles.equal)}" catch failure { failure.explanation }
+    said = failure_of(edit flash, misplaced, equal) else panic("the call was taken")
     expect said.lines().size == 8
     expect said.ends_with("\n  and is waiting for 1019 more")
   }

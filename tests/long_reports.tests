@@ -1,18 +1,13 @@
 // Beyond five, reasons and waiting expectations are counted and not spelled out.
-import doubles { UnexpectedCall }
-import ./text_mock { TextMock }
-
-// Makes a call, and returns what its failure says, if it has one.
-fn make(edit mock: TextMock, call: Str) -> ignorable Text? {
-  _ = mock.call(call, doubles.equal) catch UnexpectedCall(failure) { return failure.explanation }
-  none
-}
+import doubles { equal }
+import ./errors { failure_of }
+import ./text_mock { TextMock, send }
 
 fn one_call_too_many(expectations: Size) -> Text? {
   var mock = TextMock.new()
   for _ in 0..expectations { mock.expect_calls("a", [0]) }
-  for _ in 0..expectations { make(edit mock, "a") }
-  make(edit mock, "a")
+  for _ in 0..expectations { send(edit mock, "a") }
+  failure_of(edit mock, "a", equal)
 }
 
 test "five reasons are all spelled out" {
@@ -37,7 +32,7 @@ test "of six that are full, the last is named" {
 test "of six that are forbidden, the first is named" {
   var mock = TextMock.new()
   for _ in 0..6 { mock.forbid("a") }
-  expect make(edit mock, "a") == """
+  expect failure_of(edit mock, "a", equal) == """
     call 1, "a", was unexpected
       #1 "a" matched it, but is forbidden
       and 5 more matched it, but couldn't take it
@@ -51,7 +46,7 @@ test "the two reasons keep their order, and being too late goes with being full"
   for _ in 0..2 { mock.expect_calls("a", []) }
   late = mock.expect_calls("a", [0], times: :any_number)
   mock.expect_calls("b", [0], after: [late])
-  make(edit mock, "b")
+  send(edit mock, "b")
 
   reasons = """
     call 2, "a", was unexpected
@@ -59,7 +54,7 @@ test "the two reasons keep their order, and being too late goes with being full"
       #7 "a" matched it, but had to come before #8 "b"
       and 4 more matched it, but couldn't take it
     """
-  expect make(edit mock, "a") == "{reasons}\n  the mock is waiting for #1 \"gate\""
+  expect failure_of(edit mock, "a", equal) == "{reasons}\n  the mock is waiting for #1 \"gate\""
   expect mock.report().starts_with("{reasons}\n#1 ")
   expect mock.log[1].outcome is :unexpected(refusals) and refusals.size == 6
 }
@@ -77,7 +72,7 @@ fn sequence(steps: Size) -> TextMock {
 test "one repeated call in 200 steps is explained in a few lines" {
   var mock = sequence(200), calls = ""
   for step in 0..51 {
-    make(edit mock, write_or_read(step))
+    send(edit mock, write_or_read(step))
     calls.add("\n  {step + 1}. \"{write_or_read(step)}\" went to #{step + 1}")
   }
 
@@ -87,7 +82,8 @@ test "one repeated call in 200 steps is explained in a few lines" {
       #53 "write" matched it, but had to wait for #52 "read"
       and 98 more matched it, but couldn't take it
     """
-  expect make(edit mock, "write") == "{reasons}\n  the mock is waiting for #52 \"read\""
+  expect failure_of(edit mock, "write", equal)
+    == "{reasons}\n  the mock is waiting for #52 \"read\""
   expect mock.report() == """
     {reasons}
     #52 "read" wanted 1 call, and got 0

@@ -1,4 +1,5 @@
-import doubles { Rounds, Step, UnexpectedCall }
+import doubles { Rounds, Step, equal }
+import ./errors { failure_of }
 import ./text_mock { TextMock, database, reasons, send, steps }
 
 test "a forgotten commit is one problem of the loop's, and holds up the close" {
@@ -8,8 +9,8 @@ test "a forgotten commit is one problem of the loop's, and holds up the close" {
     call 7, "close", was unexpected
       #5 "close" matched it, but had to wait for #4 "commit"
     """
-  expect mock.call("close", doubles.equal) fails UnexpectedCall(failure)
-    and failure.explanation == "{unexpected}\n  the mock is waiting for #4 \"commit\""
+  expect failure_of(edit mock, "close", equal)
+    == "{unexpected}\n  the mock is waiting for #4 \"commit\""
   expect "{mock.problems()}" == "[unexpected_call(6), too_few_calls(#4), too_few_calls(#5)]"
   expect mock.report() == """
     {unexpected}
@@ -52,8 +53,8 @@ test "a loop that hasn't begun is short of rounds, and is waited for by its firs
     the calls were:
       1. "connect" went to #1
     """
-  expect mock.call("ping", doubles.equal) fails UnexpectedCall(failure)
-    and failure.explanation.ends_with("matched it\n  the mock is waiting for #2 \"begin\"")
+  expect failure_of(edit mock, "ping", equal) is some(said)
+    and said.ends_with("matched it\n  the mock is waiting for #2 \"begin\"")
 }
 
 fn shortfall(rounds: Rounds, calls: Str) -> Text {

@@ -1,7 +1,8 @@
 // Stet quotes text that's inside a variant, but not text that's printed by itself. An explanation
 // has to quote both, wherever it names a call or a pattern, and escape what can't be seen.
-import doubles { Mock, Times, UnexpectedCall }
+import doubles { Mock, Times }
 import doubles/args { Value, Wording }
+import ./errors { failure_of }
 
 type Which = Int where 0 <= it <= 2
 type Action = stub(Which) | next(Which, Times) | forbid(Which) | call(Which)
@@ -17,10 +18,7 @@ fn said_about<T: Owned + Copy + Shown + Equal>(values: [T], actions: [Action]) -
         continue
       }
       :forbid(which) => mock.forbid(values[which])
-      :call(which) => _ = mock.call(values[which], doubles.equal) catch UnexpectedCall(failure) {
-        said.push(failure.explanation)
-        continue
-      }
+      :call(which) => said.push(failure_of(edit mock, values[which], doubles.equal) else continue)
     }
   }
 

@@ -1,4 +1,5 @@
-import doubles { Id, NotVerified, Times, UnexpectedCall }
+import doubles { Id, NotVerified, Times }
+import ./errors { failure_of }
 import ./shop { Gateway, Reply, id_from_elsewhere, matches, send }
 import ./text_mock { TextMock }
 
@@ -75,8 +76,7 @@ test "an unexpected call gets a reason from each expectation that matched it" {
       #3 exactly(charge(5)) matched it, but allows no more than 0 calls
       #5 charge_over(1) matched it, but had to wait for #4 exactly(balance)
     """
-  said = "{gateway.call(:charge(5), matches)}" catch UnexpectedCall(failure) { "{failure}" }
-  expect said == """
+  expect failure_of(edit gateway, :charge(5), matches) == """
     {reasons}
       the mock is waiting for #4 exactly(balance)
       the mock is waiting for #6 exactly(refund(5))
@@ -110,8 +110,7 @@ test "an unexpected call's failure says what could have come instead" {
   gateway.expect_next(:exactly(:refund(5)), [:ok])
   send(edit gateway, [:balance])
 
-  said = "{gateway.call(:charge(6), matches)}" catch UnexpectedCall(failure) { "{failure}" }
-  expect said == """
+  expect failure_of(edit gateway, :charge(6), matches) == """
     call 2, charge(6), was unexpected
       no pattern matched it
       the mock is waiting for #2 exactly(charge(5))
@@ -146,8 +145,8 @@ test "a long explanation spells out or counts everything" {
       #2 exactly(balance) matched it, but had to wait for #1 exactly(charge(0))
       and 199 more matched it, but couldn't take it
     """
-  expect gateway.call(:balance, matches) fails UnexpectedCall(failure)
-    and "{failure}" == "{unexpected}{waiting}\n  and is waiting for 195 more"
+  expect failure_of(edit gateway, :balance, matches)
+    == "{unexpected}{waiting}\n  and is waiting for 195 more"
   report = """
     {unexpected}{shortfalls}
     200 more expectations got no calls, and were waiting for earlier ones

@@ -1,5 +1,6 @@
 // A mock that many tests share. Its calls are text, and are their own patterns.
-import doubles { Mock, Step }
+import doubles { Mock, Step, equal }
+import ./errors { failure_of }
 
 pub type TextMock = Mock<Text, Int, Text>
 
@@ -12,7 +13,7 @@ pub fn steps(calls: [Str]) -> List<Step<Text, Int>> {
 pub fn send(edit mock: TextMock, calls: Str) -> ignorable List<Int?> {
   var replies = List<Int?>()
   for call in calls.words() {
-    replies.push(some(mock.call(call, doubles.equal)) catch _ { none })
+    replies.push(some(mock.call(call, equal)) catch _ { none })
   }
 
   replies
@@ -20,7 +21,7 @@ pub fn send(edit mock: TextMock, calls: Str) -> ignorable List<Int?> {
 
 // Makes each call with a real function that returns 99, and counts the times that it runs.
 pub fn send_through(edit mock: TextMock, calls: Str, edit runs: Int) -> List<Int> {
-  calls.words().map(call => mock.call_through(call, doubles.equal, _ => {
+  calls.words().map(call => mock.call_through(call, equal, _ => {
     runs += 1
     99
   }))
@@ -43,10 +44,6 @@ pub fn database() -> TextMock {
 pub fn reasons(take mock: TextMock, calls: Str) -> List<Text> {
   (earlier, last) = " {calls}".cut_last(' ')
   send(edit mock, earlier)
-  _ = mock.call(last else "", doubles.equal) catch failure {
-    lines = failure.explanation.lines().filter(line => line.contains("matched it"))
-    return lines.map(line => "{line.trim_prefix("  ")}")
-  }
-
-  panic("the last call was taken")
+  said = failure_of(edit mock, last else "", equal) else panic("the last call was taken")
+  said.lines().filter(line => line.contains("matched it")).map(line => "{line.trim_prefix("  ")}")
 }
