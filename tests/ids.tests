@@ -3,21 +3,15 @@
 import doubles { Id, Mock }
 import sim
 import tasks
+import ./errors { setup_error }
 import ./text_mock { TextMock }
-
-// Expects a call after these ids, and returns the words of the refusal, if there is one.
-fn refusal(edit mock: TextMock, pattern: Str, after: [Id]) -> Text? {
-  mock.expect_calls(pattern, [0], after: after) catch error { return "{error}" }
-  none
-}
 
 test "a publish can't be ordered after another mock's commit" {
   var db = TextMock.new(), bus = TextMock.new()
   commit = db.expect_calls("commit", [0])
   bus.stub("ping", [0])
-  before = copy bus
-  expect refusal(edit bus, "publish", [commit]) == "#1 belongs to another mock"
-  expect bus == before
+  expect setup_error(edit bus, it => it.expect_calls("publish", [0], after: [commit]))
+    == "#1 belongs to another mock"
 }
 
 test "calls_to doesn't say that another mock's commit was never called" {
@@ -47,17 +41,19 @@ test "copies share the ids from before they were copied, and not the later ones"
   read = reader.expect_calls("read", [0])
   writer.expect_calls("write", [0])
 
-  expect refusal(edit reader, "close", [open]) is none
-  expect refusal(edit writer, "close", [open]) is none
-  expect refusal(edit writer, "close", [read]) == "#2 belongs to another mock"
-  expect refusal(edit original, "close", [read]) == "this mock has no expectation #2"
+  expect setup_error(edit reader, it => it.expect_calls("close", [0], after: [open])) is none
+  expect setup_error(edit writer, it => it.expect_calls("close", [0], after: [open])) is none
+  expect setup_error(edit writer, it => it.expect_calls("close", [0], after: [read]))
+    == "#2 belongs to another mock"
+  expect setup_error(edit original, it => it.expect_calls("close", [0], after: [read]))
+    == "this mock has no expectation #2"
 }
 
 test "two mocks with the same pattern at the same position can't be told apart" {
   var one = TextMock.new(), other = TextMock.new()
   open = one.expect_calls("open", [0])
   other.expect_calls("open", [0])
-  expect refusal(edit other, "close", [open]) is none
+  expect setup_error(edit other, it => it.expect_calls("close", [0], after: [open])) is none
 }
 
 test "an id goes by how its pattern prints, and not by what it equals" {
@@ -75,7 +71,7 @@ test "an id in the log is the one that setup returned" {
   logged = mock.log[0].expectation() else panic("the call was expected")
   expect logged == open and "{logged}" == "#1"
   expect mock.calls_to(logged) == ["open"]
-  expect refusal(edit mock, "close", [logged]) is none
+  expect setup_error(edit mock, it => it.expect_calls("close", [0], after: [logged])) is none
 }
 
 test "a bad count or script is reported first, and then the first bad id" {
@@ -86,8 +82,10 @@ test "a bad count or script is reported first, and then the first bad id" {
 
   expect mock.expect_calls("x", [], :exactly(1), after: [foreign]) fails :no_replies
   expect mock.expect_calls("x", [0], :between(2, 1), after: [foreign]) fails :impossible_count
-  expect refusal(edit mock, "x", [own, foreign, unknown]) == "#1 belongs to another mock"
-  expect refusal(edit mock, "x", [own, unknown, foreign]) == "this mock has no expectation #2"
+  expect setup_error(edit mock, it => it.expect_calls("x", [0], after: [own, foreign, unknown]))
+    == "#1 belongs to another mock"
+  expect setup_error(edit mock, it => it.expect_calls("x", [0], after: [own, unknown, foreign]))
+    == "this mock has no expectation #2"
 }
 
 // With three of each, mocks often agree at one position and differ at another.
@@ -107,7 +105,7 @@ type Action =
 data Given { id: Id, index: Int, pattern: Text }
 
 // What a mock that holds these patterns should say about the id, if it isn't its own.
-fn Given.refusal_by(self, patterns: [Text]) -> Text? {
+fn Given.error_from(self, patterns: [Text]) -> Text? {
   held = patterns.get(@index) else return "this mock has no expectation #{@index + 1}"
   if held == @pattern { none } else { "#{@index + 1} belongs to another mock" }
 }
@@ -123,7 +121,7 @@ fn Tracked.added(edit self, id: Id, pattern: Str) -> Given {
 
 fn Tracked.add_after(edit self, pattern: Str, after: [Given]) -> Given? {
   before = copy @mock
-  wanted = after.filter_map(given => given.refusal_by(@patterns)).first()
+  wanted = after.filter_map(given => given.error_from(@patterns)).first()
   id = @mock.expect_calls(pattern, [0], after: after.map(given => given.id)) catch error {
     expect wanted == "{error}" and @mock == before
     return none
@@ -173,7 +171,7 @@ test "any mock takes just the ids that match it" (texts: [Text; 3], actions: Lis
       }
       :calls_to(at, pick) => if not given.is_empty() {
         asked = given[Int(pick) % given.size]
-        is_own = asked.refusal_by(mocks[at].patterns) is none
+        is_own = asked.error_from(mocks[at].patterns) is none
         sim.allow_panics(actions.size)
         expect (tasks.isolated(() => mocks[at].mock.calls_to(asked.id).size) succeeds) == is_own
       }

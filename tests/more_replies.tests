@@ -1,4 +1,5 @@
-import doubles { Ending, Id, Step, Times }
+import doubles { Ending, Step, Times }
+import ./errors { setup_error }
 import ./text_mock { TextMock, reasons, send, send_through, steps }
 
 test "a stub gives the rest of its replies, and then the added ones" {
@@ -52,17 +53,6 @@ test "a step that's given a reply keeps its round, and the other step keeps its 
   expect mock.verify() succeeds
 }
 
-// The words of the refusal, which has to leave the mock as it was.
-fn refusal(edit mock: TextMock, id: Id, take replies: List<Int>) -> Text {
-  before = copy mock
-  mock.add_replies(id, replies) catch error {
-    expect mock == before
-    return "{error}"
-  }
-
-  "none"
-}
-
 test "no replies are refused first, then another mock's id, and then a forbidden pattern's" {
   var mock = TextMock.new(), other = TextMock.new()
   stubbed = mock.stub("a", [1])
@@ -72,12 +62,14 @@ test "no replies are refused first, then another mock's id, and then a forbidden
   unknown = other.stub("d", [1])
 
   for id in [stubbed, forbidden, foreign, unknown] {
-    expect refusal(edit mock, id, []) == "the script has no reply to give"
+    expect setup_error(edit mock, it => it.add_replies(id, [])) == "the script has no reply to give"
   }
 
-  expect refusal(edit mock, forbidden, [2]) == "#2 is forbidden, so it gives no replies"
-  expect refusal(edit mock, foreign, [2]) == "#2 belongs to another mock"
-  expect refusal(edit mock, unknown, [2]) == "this mock has no expectation #3"
+  expect setup_error(edit mock, it => it.add_replies(forbidden, [2]))
+    == "#2 is forbidden, so it gives no replies"
+  expect setup_error(edit mock, it => it.add_replies(foreign, [2])) == "#2 belongs to another mock"
+  expect setup_error(edit mock, it => it.add_replies(unknown, [2]))
+    == "this mock has no expectation #3"
 }
 
 test "a mock and its copy can be given different replies by the one id" {
@@ -156,16 +148,19 @@ test "a call that lacked a reply stays unexpected, and uses up none of the added
 test "an expectation that was set up with no replies wants no calls, and can't be given any" {
   var mock = TextMock.new()
   lookup = mock.expect_calls("lookup", [])
-  expect refusal(edit mock, lookup, [42]) == "#1 allows no calls, so it gives no replies"
-  expect refusal(edit mock, lookup, []) == "the script has no reply to give"
+  expect setup_error(edit mock, it => it.add_replies(lookup, [42]))
+    == "#1 allows no calls, so it gives no replies"
+  expect setup_error(edit mock, it => it.add_replies(lookup, []))
+    == "the script has no reply to give"
 }
 
 test "an expectation whose count allows no calls refuses replies, and still takes no call" {
   var mock = TextMock.new()
   times: Times = each(:exactly(0), :at_most(0), :between(0, 0))
   id = mock.expect_calls("a", List.filled(each(0, 1), 0), times, ending: each(Ending.all))
-  expect refusal(edit mock, id, [42]) == "#1 allows no calls, so it gives no replies"
-  expect refusal(edit mock, id, []) == "the script has no reply to give"
+  expect setup_error(edit mock, it => it.add_replies(id, [42]))
+    == "#1 allows no calls, so it gives no replies"
+  expect setup_error(edit mock, it => it.add_replies(id, [])) == "the script has no reply to give"
   expect mock.verify() succeeds
   expect send(edit mock, "a") == [none]
 }
@@ -173,25 +168,30 @@ test "an expectation whose count allows no calls refuses replies, and still take
 test "each step of a loop that allows no rounds refuses replies" {
   var mock = TextMock.new()
   ids = mock.expect_loop(steps(["a", "b"]), each(:exactly(0), :at_most(0), :between(0, 0)))
-  expect refusal(edit mock, ids[0], [42]) == "#1 allows no calls, so it gives no replies"
-  expect refusal(edit mock, ids[1], [42]) == "#2 allows no calls, so it gives no replies"
+  expect setup_error(edit mock, it => it.add_replies(ids[0], [42]))
+    == "#1 allows no calls, so it gives no replies"
+  expect setup_error(edit mock, it => it.add_replies(ids[1], [42]))
+    == "#2 allows no calls, so it gives no replies"
   for id in ids {
-    expect refusal(edit mock, id, []) == "the script has no reply to give"
+    expect setup_error(edit mock, it => it.add_replies(id, [])) == "the script has no reply to give"
   }
 }
 
 test "a step that allows no calls refuses replies, and the rest of its loop accepts them" {
   var mock = TextMock.new()
   ids = mock.expect_loop([Step("a", [0]), Step("b", [0], times: :exactly(0))])
-  expect refusal(edit mock, ids[1], [42]) == "#2 allows no calls, so it gives no replies"
-  expect refusal(edit mock, ids[1], []) == "the script has no reply to give"
+  expect setup_error(edit mock, it => it.add_replies(ids[1], [42]))
+    == "#2 allows no calls, so it gives no replies"
+  expect setup_error(edit mock, it => it.add_replies(ids[1], []))
+    == "the script has no reply to give"
   expect mock.add_replies(ids[0], [42]) succeeds
 }
 
 test "another mock's id is refused as that, even where this mock allows no calls" {
   var mock = TextMock.new(), other = TextMock.new()
   mock.expect_calls("a", [])
-  expect refusal(edit mock, other.expect_calls("b", []), [42]) == "#1 belongs to another mock"
+  foreign = other.expect_calls("b", [])
+  expect setup_error(edit mock, it => it.add_replies(foreign, [42])) == "#1 belongs to another mock"
 }
 
 test "an expectation that passes on waits for its call, and accepts replies even once it's full" {

@@ -1,5 +1,5 @@
 import doubles { Id, NotVerified, Times }
-import ./errors { failure_of }
+import ./errors { failure_of, setup_error }
 import ./shop { Gateway, Reply, id_from_elsewhere, matches, send }
 import ./text_mock { TextMock }
 
@@ -117,13 +117,12 @@ test "an unexpected call's failure says what could have come instead" {
     """
 }
 
-fn setup_failure(take replies: List<Reply>, times: Times, after: [Id]) -> Text {
+fn expectation_error(replies: List<Reply>, times: Times, after: [Id]) -> Text? {
   var gateway = Gateway.new()
-  gateway.expect_calls(:anything, replies, times, after: after) catch failure { return "{failure}" }
-  "none"
+  setup_error(edit gateway, it => it.expect_calls(:anything, replies, times, after: after))
 }
 
-test setup_failure {
+test expectation_error {
   [], :exactly(1), []                        => "the script has no reply to give"
   [:ok], :between(2, 1), []                  => "the least number of calls is more than the most"
   [:ok], :exactly(1), [id_from_elsewhere(2)] => "this mock has no expectation #3"
