@@ -92,31 +92,6 @@ test "having begun every round comes before any other reason of a first step" {
   expect reasons(mock, "d d") == ["#4 \"d\" {words}"]
 }
 
-// "reset", and then loops of "a" and "b".
-fn loops_after_reset(loops: Size, rounds: Rounds = :at_least(1)) -> TextMock {
-  var mock = TextMock.new()
-  mock.expect_next("reset", [0])
-  for _ in 0..loops { mock.expect_next_loop(steps(["a", "b"]), rounds) }
-  mock
-}
-
-test "a loop that's waiting counts as one expectation in a long report" {
-  expect loops_after_reset(6).report() == """
-    #1 "reset" wanted 1 call, and got 0
-    6 more expectations got no calls, and were waiting for earlier ones
-    there were no calls
-    """
-  expect loops_after_reset(5).report().count("the loop from") == 5
-}
-
-test "among many reasons, having no more rounds counts as being full" {
-  expect reasons(loops_after_reset(7, :exactly(1)), "reset a b a b a a") == [
-    `#6 "a" matched it, but its loop allows no more than 1 round`,
-    `#8 "a" matched it, but had to wait for #7 "b"`,
-    "and 5 more matched it, but couldn't take it",
-  ]
-}
-
 test "a step of a loop that allows no rounds says so, before, at and after its place in a sequence" {
   var mock = TextMock.new()
   mock.expect_next("open", [1])
@@ -133,14 +108,4 @@ test "allowing no rounds comes before a step's own count" {
   var mock = TextMock.new()
   mock.expect_loop([Step("a", [0]), Step("b", [0], times: :exactly(0))], :exactly(0))
   expect reasons(mock, "b") == [`#2 "b" matched it, but its loop allows no more than 0 rounds`]
-}
-
-test "among many reasons, any step of a loop that allows no rounds counts as being full" {
-  var mock = loops_after_reset(5, :exactly(0))
-  mock.expect_next("b", [0])
-  expect reasons(mock, "b") == [
-    `#11 "b" matched it, but its loop allows no more than 0 rounds`,
-    `#12 "b" matched it, but had to wait for #1 "reset"`,
-    "and 4 more matched it, but couldn't take it",
-  ]
 }

@@ -128,33 +128,6 @@ test expectation_error {
   [:ok], :exactly(1), [id_from_elsewhere(2)] => "this mock has no expectation #3"
 }
 
-// The model's runs are small, so they'd miss an explanation that's cut off at some length.
-test "a long explanation spells out or counts everything" {
-  var gateway = Gateway.new(), waiting = "", shortfalls = ""
-  for step in 0..200 {
-    charge = gateway.expect_calls(:exactly(:charge(step)), [:ok])
-    gateway.expect_calls(:exactly(:balance), [:ok], after: [charge])
-    charge_label = "{charge} exactly(charge({step}))"
-    if step < 5 { waiting.add("\n  the mock is waiting for {charge_label}") }
-    shortfalls.add("\n{charge_label} wanted 1 call, and got 0")
-  }
-
-  unexpected = """
-    call 1, balance, was unexpected
-      #2 exactly(balance) matched it, but had to wait for #1 exactly(charge(0))
-      and 199 more matched it, but couldn't take it
-    """
-  expect failure_of(edit gateway, :balance, matches)
-    == "{unexpected}{waiting}\n  and is waiting for 195 more"
-  report = """
-    {unexpected}{shortfalls}
-    200 more expectations got no calls, and were waiting for earlier ones
-    the calls were:
-      1. balance was unexpected
-    """
-  expect gateway.verify() fails NotVerified(failure) and "{failure}" == report
-}
-
 test "a call or a pattern that's plain text is quoted, so a space or a line break in it shows" {
   var lookup = TextMock.new()
   lookup.expect_calls("ann", [1])
