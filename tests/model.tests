@@ -333,9 +333,20 @@ fn Model.shortfalls(self) -> List<Int> {
 }
 
 // The shortfalls that don't come after another.
-fn Model.due(self) -> List<Int> {
+fn Model.waited_for(self) -> List<Int> {
   short = @shortfalls()
   short.filter(index => not short.any(other => @precedes(other, index)))
+}
+
+// The shortfalls that do.
+fn Model.held_up(self) -> List<Int> {
+  waited_for = @waited_for()
+  @shortfalls().filter(index => not waited_for.has(index))
+}
+
+// The wishes that each give a reason, if this call is unexpected.
+fn Model.refusers(self, call: Letter) -> List<Int> {
+  if @taker(call) is some(index) { [index] } else { @candidates(call) }
 }
 
 // The reasons that a wish may give for refusing a call. Where several others are in its way, it may
@@ -353,7 +364,7 @@ fn Model.obstacles(self, index: Int) -> List<Obstacle> {
   }
 
   var obstacles = List<Obstacle>()
-  for other in @due() {
+  for other in @waited_for() {
     if @precedes(other, index) { obstacles.push(:too_early(@ids[other])) }
   }
 
@@ -390,54 +401,44 @@ fn is_spelled_out(refusal: Refusal, all: [Refusal]) -> Bool {
     or others.min_by(each => each.expectation.index) == refusal
 }
 
-// Checks the refusals of the call that has just failed, and returns what its failure should say.
-fn Model.explain(edit self, call: Letter, refusals: [Refusal]) -> Text {
-  refusers: List<Int> = if @taker(call) is some(index) { [index] } else { @candidates(call) }
-  expect refusals.map(refusal => Int(refusal.expectation.index)) == refusers
+fn Model.reason_text(self, refusal: Refusal) -> Text {
+  index = refusal.expectation.index
+  match refusal.obstacle {
+    :forbidden => "is forbidden"
+    :full if @groups[index] is none => "allows no more than {counted(@bounds(index).1, "call")}"
+    :full => "allows no more than {counted(@bounds(index).1, "call")} in a round"
+    :too_early(other) => "had to wait for {@label(other.index)}"
+    :too_late(other) => "had to come before {@label(other.index)}"
+    :no_real_function => "passes it on, which takes call_through and a real function"
+    :no_more_rounds => "its loop allows no more than {counted(@begun(index), "round")}"
+  }
+}
 
-  var text = "call {@made.size}, {call}, was unexpected"
-  if refusers.is_empty() { text.add("\n  no pattern matched it") }
-  var left_out = 0
-  for refusal in refusals {
-    index = refusal.expectation.index
-    expect @obstacles(index).has(refusal.obstacle)
-
-    // Whatever the rules for reasons say, a call is only told to wait for one that could come now.
-    if refusal.obstacle is :too_early(awaited) { expect @is_open(awaited.index) }
-    if not is_spelled_out(refusal, refusals) {
-      left_out += 1
-      continue
-    }
-
-    reason: Text = match refusal.obstacle {
-      :forbidden => "is forbidden"
-      :full if @groups[index] is none => "allows no more than {counted(@bounds(index).1, "call")}"
-      :full => "allows no more than {counted(@bounds(index).1, "call")} in a round"
-      :too_early(other) => "had to wait for {@label(other.index)}"
-      :too_late(other) => "had to come before {@label(other.index)}"
-      :no_real_function => "passes it on, which takes call_through and a real function"
-      :no_more_rounds => "its loop allows no more than {counted(@begun(index), "round")}"
-    }
-
-    text.add("\n  {@label(index)} matched it, but {reason}")
+// What's said of the latest call, which was unexpected for these reasons.
+fn Model.explanation(self, refusals: [Refusal]) -> Text {
+  var text = "call {@made.size}, {@made[@made.size - 1]}, was unexpected"
+  if refusals.is_empty() { text.add("\n  no pattern matched it") }
+  for refusal in refusals.filter(each => is_spelled_out(each, refusals)) {
+    text.add("\n  {@label(refusal.expectation.index)} matched it, but {@reason_text(refusal)}")
   }
 
+  left_out = refusals.count(each => not is_spelled_out(each, refusals))
   if left_out > 0 {
     text.add("\n  and {left_out} more matched it, but couldn't take it")
   }
 
-  @explanations.push(text)
-  var unnamed = 0
-  for index in @due() {
-    expect @is_open(index)
-    if @due().count(other => other < index) < 5 {
-      text.add("\n  the mock is waiting for {@label(index)}")
-    } else {
-      unnamed += 1
-    }
-  }
+  text
+}
 
-  if unnamed > 0 { text.add("\n  and is waiting for {unnamed} more") }
+// What the failure of the latest call says, once its explanation has been recorded.
+fn Model.failure(self) -> Text {
+  var text = copy @explanations[@explanations.size - 1]
+  waited_for = @waited_for()
+  for index in waited_for.first_items(5) { text.add("\n  the mock is waiting for {@label(index)}") }
+
+  if waited_for.size > 5 {
+    text.add("\n  and is waiting for {waited_for.size - 5} more")
+  }
 
   text
 }
@@ -477,15 +478,13 @@ fn Model.report(self) -> Text {
   if @should_pass() { return "" }
 
   var lines = copy @explanations
-  due = @due()
-  waiting = @shortfalls().filter(index => not due.has(index))
-  for index in if waiting.size > 5 { due } else { @shortfalls() } {
+  held_up = @held_up().size
+  for index in if held_up > 5 { @waited_for() } else { @shortfalls() } {
     lines.push(@shortfall_text(index))
   }
 
-  if waiting.size > 5 {
-    expect waiting.all(index => @calls(index) == 0)
-    lines.push("{waiting.size} more expectations got no calls, and were waiting for earlier ones")
+  if held_up > 5 {
+    lines.push("{held_up} more expectations got no calls, and were waiting for earlier ones")
   }
 
   lines.push(if @made.is_empty() { "there were no calls" } else { "the calls were:" })
@@ -682,8 +681,31 @@ fn call_both(edit mock: Subject, edit model: Model, call: Letter, real: Real) {
 
   expect reply == model.call(call, has_real: real is not :absent)
   if mock.log[mock.log.size - 1].outcome is :unexpected(refusals) {
-    expect said == model.explain(call, refusals)
+    check_reasons(model, call, refusals)
+    model.explanations.push(model.explanation(refusals))
+    expect said == model.failure()
   }
+}
+
+// The model can't say which reasons an unexpected call gets, since several may be true. So it's
+// given the mock's, once they've passed this.
+fn check_reasons(model: Model, call: Letter, refusals: [Refusal]) {
+  expect refusals.map(refusal => Int(refusal.expectation.index)) == model.refusers(call)
+  for refusal in refusals {
+    expect model.obstacles(refusal.expectation.index).has(refusal.obstacle)
+
+    // Whatever the rules for reasons say, a call is only told to wait for one that could come now.
+    if refusal.obstacle is :too_early(awaited) { expect model.is_open(awaited.index) }
+  }
+
+  expect model.waited_for().all(index => model.is_open(index))
+}
+
+fn check_report(mock: Subject, model: Model) {
+  expect mock.report() == model.report()
+
+  // A report may say this of them.
+  expect model.held_up().all(index => model.calls(index) == 0)
 }
 
 // The mock begins with `steps` wishes that are mostly in sequence, and up to six of any kind. With
@@ -731,7 +753,7 @@ fn play(seed: u64, steps: Size = 0, has_loops: Bool = false, adds_replies: Bool 
     expect takers == model.takers
     expect mock.log.map(entry => entry.round.map(round => Int(round))) == model.rounds
     expect (mock.verify() succeeds) == model.should_pass()
-    expect mock.report() == model.report()
+    check_report(mock, model)
     expect mock.problems() == model.problems()
     expect mock.calls() == model.made
     for index, id in model.ids {
@@ -796,7 +818,7 @@ test "the runs with loops include plenty that pass after going round, and each k
 test "a mock that's waiting for many at once agrees with the model" (seed: u64) {
   set_time_limit(120s)
   var rng = random.new(seed), mock = Subject.new(), model = Model {}
-  while model.due().size < 8 {
+  while model.waited_for().size < 8 {
     wish = Wish { ..draw_step(edit rng, model.wishes.size), is_next: rng.below(4) == 0 }
     if rng.below(3) == 0 {
       var group = draw_loop(edit rng, model.wishes)
@@ -811,7 +833,7 @@ test "a mock that's waiting for many at once agrees with the model" (seed: u64) 
     call_both(edit mock, edit model, Letter.all[rng.below(2)], :absent)
   }
 
-  expect mock.report() == model.report()
+  check_report(mock, model)
 }
 
 test "a mock that's given more replies agrees with the model" (seed: u64, has_loops: Bool) {
