@@ -379,6 +379,6 @@ These are only tested:
 - How a pattern is printed for its id, so that different texts give different ids.
 - The predicates in `args`, and `equal`.
 
-A slow model (tests/model.tests) is compared with the mock on generated setups, calls and added
+A slow model (tests/model/) is compared with the mock on generated setups, calls and added
 replies, down to the whole text of each report and each unexpected call's failure. The ids that are
 given to `calls_to` and `rounds_begun` are checked at run time.
