@@ -223,7 +223,7 @@ pub fn Model.latest_calls(self, wish: Int) -> Int {
 
 // The first step that's short in the unfinished round of this wish's loop.
 fn Model.short_step(self, wish: Int) -> Int? {
-  if @begun(wish) == 0 { return none }
+  if @groups[wish] is none or @begun(wish) == 0 { return none }
   @whole(wish).first_where(step => @latest_calls(step) < @bounds(step).0)
 }
 
@@ -276,7 +276,7 @@ pub fn Model.taker(self, call: Letter) -> Int? {
 }
 
 // This takes each loop as a whole, so no step precedes another of its own loop.
-fn Model.precedes(self, first: Int, second: Int) -> Bool {
+pub fn Model.precedes(self, first: Int, second: Int) -> Bool {
   @wishes[@whole(second)[0]].after.any(
     earlier => @whole(earlier.index).has(first) or @precedes(first, earlier.index)
   )
@@ -363,12 +363,6 @@ pub fn Model.shortfalls(self) -> List<Int> {
 pub fn Model.waited_for(self) -> List<Int> {
   short = @shortfalls()
   short.filter(index => not short.any(other => @precedes(other, index)))
-}
-
-// The shortfalls that do.
-pub fn Model.held_up(self) -> List<Int> {
-  waited_for = @waited_for()
-  @shortfalls().filter(index => not waited_for.has(index))
 }
 
 // The wishes that each give a reason, if this call is unexpected.

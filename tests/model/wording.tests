@@ -84,8 +84,10 @@ pub fn report(model: Model) -> Text {
   if model.should_pass() { return "" }
 
   var lines = copy model.explanations
-  held_up = model.held_up().size
-  for index in if held_up > 5 { model.waited_for() } else { model.shortfalls() } {
+  shortfalls = model.shortfalls()
+  waited_for = model.waited_for()
+  held_up = shortfalls.size - waited_for.size
+  for index in if held_up > 5 { waited_for } else { shortfalls } {
     lines.push(shortfall_text(model, index))
   }
 
