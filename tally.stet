@@ -3,7 +3,7 @@
 part proofs/tally
 
 import ./count { Count }
-import ./loops { Loop, are_loops_whole, first_of, is_finished, is_first_short, last_of }
+import ./loops { Loop, are_loops_whole, first_of, is_finished, is_first_short, last_of, short_step }
 import ./order { comes_before, none_began_early, points_backward }
 import ./quoting { as_written }
 import ./rule { Kind, is_its_round, is_open }
@@ -118,15 +118,11 @@ pub inline fn shortfall_at(tallies: [Tally], start: Size) -> Size? {
     }
   }
 
-  group = tallies[start].in_loop else return if is_met(tallies, start) { none } else { start }
+  tally = tallies[start]
+  group = tally.in_loop else return if tally.lacks_calls() { start } else { none }
   if start != group.first { return none }
-  for step in group.first..group.last + 1 {
-    invariant every done in start..step { not is_short(tallies, done) }
-
-    if not is_met(tallies, step) { return needed_for(tallies, step) }
-  }
-
-  none
+  if tally.round > 0 and short_step(tallies, group) is some(step) { return step }
+  if tally.round < group.rounds.least { start } else { none }
 }
 
 // Counts a call that `decide` has assigned, and begins its round if that's a new one.

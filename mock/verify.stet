@@ -87,7 +87,9 @@ pub fn Mock.problems(self) -> List<Problem> {
     }
 
     needed = shortfall_at(@tallies, index) else continue
-    if @tallies[needed].lacks_calls() {
+
+    // Only a loop's first step can be needed for lack of rounds.
+    if needed > index or @tallies[index].lacks_calls() {
       problems.push(:too_few_calls(id_at(@tallies, needed)))
     } else {
       problems.push(:too_few_rounds(id_at(@tallies, needed)))
