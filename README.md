@@ -1,10 +1,25 @@
 # doubles
 
-Typed stubs, spies and mocks for Stet tests, held as plain values. You describe calls, replies and
-argument patterns with your own types, and pass a mock to the code under test. When that code gets
-it wrong, the mock says how.
+This package lets a Stet test stand in for a real dependency, such as a payment gateway or a sensor.
+A *stub* gives scripted replies, a *spy* records the calls that it passes on to a real function, and
+a *mock* also checks how often the calls come, and in what order. All of them are plain values. When
+the code under test gets it wrong, the mock says how.
 
-Add it to a project with `stet add DIR me/doubles`, where DIR is this folder.
+The sections up to [Limits](#limits) are all that you need to begin. The ones after it cover finer
+points, and the last says [what's proved, and what's only tested](#whats-proved).
+
+## Testing with a mock
+
+Add the package to your project with `stet add DIR me/doubles`, where DIR is this folder. A test
+then does four things:
+
+1. It describes the dependency's calls and replies with its own types, and also the *patterns* that
+   say which calls it has in mind.
+2. It makes a mock, and tells it what calls to expect and what to reply.
+3. It runs the code under test, and hands each of that code's calls to the mock.
+4. It checks the mock's report, which is empty if all went as expected.
+
+To try this example, save it as pay.tests, and run `stet test pay.tests`.
 
 ```stet
 import me/doubles { Mock }
@@ -55,16 +70,19 @@ If `pay` sent the receipt without trying again, the call would fail, and the rep
       2. send_receipt was unexpected
 
 examples/payment.stet is a demo that you can run, and examples/sensor.tests puts a mock behind a
-port to check a driver's startup sequence.
+port to check a driver's startup sequence. If you do that, read the first of the limits.
 
 ## Mocks and stubs
 
+A `Mock` holds any number of stubs, expectations and forbidden patterns. The list of replies that a
+stub or an expectation gives, one for each call, is its *script*.
+
 | To set up | |
 |-|-|
-| `stub(pattern, replies)` | Answers any number of matching calls. |
-| `expect_calls(pattern, replies)` | Wants one matching call for each reply. It also takes `times:` and `after:`. |
-| `expect_next(pattern, replies)` | The same, but comes after the expectation or loop that was added last. Use it for a sequence. |
-| `forbid(pattern)` | Makes every matching call unexpected. |
+| `stub(pattern, replies)` | This adds a stub, which answers any number of matching calls. |
+| `expect_calls(pattern, replies)` | This adds an expectation, which wants one matching call for each reply. It also takes `times:` and `after:`. |
+| `expect_next(pattern, replies)` | This does the same, but comes after the expectation or [loop](#loops) that was added last. Use it for a sequence. |
+| `forbid(pattern)` | This makes every matching call unexpected. |
 
 Each returns an `Id`. One that couldn't work, such as a stub with no replies, fails with a
 `SetupError`.
@@ -81,21 +99,125 @@ Each returns an `Id`. One that couldn't work, such as a stub with no replies, fa
 
 | To use and check | |
 |-|-|
-| `call(call, matches)` | Returns the reply, or fails with an `UnexpectedCall` that explains itself. The mock is updated either way. |
-| `call_through(call, matches, real)` | The same, but `real` answers the calls that are passed on. With plain `call`, those are unexpected. |
-| `verify()` | Fails with `NotVerified` unless every expectation and loop was met, in any required order, and no call was unexpected. |
-| `report()` | Explains why `verify` would fail, and is empty if it wouldn't. A test prints this best. |
-| `problems()`, `log`, `calls()`, `calls_to(id)` | The same facts, as data. |
+| `call(call, matches)` | This returns the reply, or fails with an `UnexpectedCall` that explains itself. The mock is updated either way. |
+| `call_through(call, matches, real)` | This does the same, but `real` answers the calls that are passed on. With plain `call`, those are unexpected. |
+| `verify()` | This fails with `NotVerified` unless every expectation and loop was met, in any required order, and no call was unexpected. |
+| `report()` | This explains why `verify` would fail, and is empty if it wouldn't. A test prints this best. |
+| `problems()`, `log`, `calls()`, `calls_to(id)` | These give the same facts as data. |
 
 Always end with `report` or `verify`, since the code under test may swallow a call's failure, and
 only they notice a call that never came.
 
 Calls and patterns have to be printable, as your own variants and `data` records are. If the calls
 are their own patterns, pass `doubles.equal` for `matches`. `doubles/args` has predicates for one
-argument: `Value` for equality, `Range` for order and `Wording` for text. A `Value` of bytes or of
-an optional can't be printed, so put such an argument in a `data` record.
+argument: `Value` for equality, `Range` for order and `Wording` for text.
 
-### Adding replies
+## The matching rule
+
+One rule decides which stub or expectation takes a call.
+
+1. If a forbidden pattern matches the call, it's unexpected.
+2. Otherwise, if any expectations match, the call goes to the first of them that's *open*, in the
+   order that they were added. If none is open, it's unexpected, and no stub answers it.
+3. Otherwise it goes to the first open stub that matches. If there's none, it's unexpected.
+
+An expectation is open if it has room for another call, all that come before it have had their
+least number of calls, and nothing that comes after it has taken a call. A stub is always open,
+unless you name it in an `after`. A step of a [loop](#loops) is judged on the loop's latest round,
+and a first step is also open if it can begin another.
+
+The rule is applied once, as the call arrives, so add narrow patterns before broad ones. An
+unexpected call is logged, and uses up no reply.
+
+## Spies
+
+A `Spy` needs no patterns. It runs the real function, passes on its reply or failure, and records
+the call. To add counts or an order, use a mock with `ending: :pass_on`.
+
+```stet
+import me/doubles { Spy }
+
+test "each word is measured once" {
+  var spy = Spy<Text, Int>.new()
+  expect spy.call("tea", word => word.size) == 3
+  expect spy.calls() == ["tea"] and spy.log[0].observed == :returned(3)
+}
+```
+
+## Limits
+
+### Where a test can mislead you
+
+**A fake behind a port holds a copy of the mock, so checking the original can pass whatever the code
+did.** This is the worst of the limits, since nothing warns of it. Check the fake's own mock, by the
+port's name and inside the `with`, as `Db.mock` is checked here.
+
+```stet
+import me/doubles { Mock }
+
+port Db {
+  run(statement: Str) -> Int?
+}
+
+type FakeDb { mock: Mock<Text, Int, Text> }
+
+FakeDb is Db {
+  fn run(edit self, statement: Str) -> Int? {
+    some(@mock.call(statement, doubles.equal)) catch _ { none }
+  }
+}
+
+test "only the fake's own mock sees the forbidden call" {
+  var original = Mock<Text, Int, Text>.new()
+  original.forbid("drop")
+  with Db = FakeDb { mock: original } {
+    _ = Db.run("drop")
+    expect Db.mock.verify() fails _  // This is the one to check.
+  }
+
+  expect original.verify() succeeds  // This one never saw a call.
+}
+```
+
+**An expectation with no upper limit takes the calls meant for a later one like it,** since the
+first open expectation takes a call. In a sequence of "a" with `times: :at_least(1)` and then "a"
+again, the second never gets a call, so the mock never verifies. Give the first an exact count.
+
+**A [loop](#loops) with rounds left does the same.** After a loop of "charge" and "sleep", a last
+"charge" begins another round, and never reaches an expectation of its own. Give such a loop an
+exact count of rounds. You can instead make its "sleep" optional and leave the last expectation out,
+but then code that never sleeps verifies too.
+
+**An expectation that passes on may be met by [added replies](#adding-replies), and never run the
+real function.** With one reply and `ending: :pass_on`, it wants two calls, and a reply that's added
+answers the second. If the real function has to run, look for a `:passed_on` outcome in `log`.
+
+**Values that print alike can't be told apart,** in a report or by an [id](#ids). A plain value has
+no identity, so two mocks with the same printed pattern at the same position each accept the other's
+id for it. Two `Url`s that differ only in path or query print alike, unless you
+[print them whole](#whats-printed).
+
+### What doesn't compile
+
+- A spy can't be called through itself, as it would be by a real function that's recursive. Nor can
+  tasks share a spy while its function waits.
+- A `Value<Url>` can't be printed, so it can't be in a pattern, and neither can a `Value` of bytes
+  or of an optional. Put such an argument in a `data` record.
+- A mock's `log` and its outcomes can't be interpolated in a string, and a spy's `log` can't if it
+  holds text. Interpolate `calls()` or `problems()`, or look at the log with `trace`.
+- A mock or an id can't be a `const`. To use one setup in several tests, build it in a function.
+
+### Time and memory
+
+A call looks at every expectation. In an optimized build, a million calls to ten stubs take about
+0.1 s, and a sequence of 10,000 steps takes about 0.6 s. A plain `stet test` doesn't optimize, and
+there they take about 0.6 s and 4 s. A call in a loop's 250,000th round costs no more than one in
+its first.
+
+The log keeps every reason for every unexpected call. So code that skips the first of 10,000
+alternating steps, and swallows each failure, takes about 3.3 GB.
+
+## Adding replies
 
 A test often learns a reply only as it goes. `add_replies(id, replies)` puts more on the end of the
 script of a stub, an expectation or a step, at any time and as often as you like.
@@ -149,7 +271,7 @@ test "the order that was placed is looked up once" {
 
 It wants one call, unless you give `times:`, and needs no real function if its reply is added first.
 
-### Loops
+## Loops
 
 A loop is a group of calls that repeats, round after round.
 
@@ -187,41 +309,31 @@ Without the last commit, the report would begin:
 
 | For loops | |
 |-|-|
-| `Step(pattern, replies)` | One expectation of a loop. It also takes `ending:`, and `times:`, which is for each round and by default `:exactly(1)`. Its replies run on from round to round. |
-| `expect_loop(steps)` | Adds a loop, whole or not at all, and returns its steps' ids. It also takes `after:`, and `rounds:`, which has the same five forms as `times:` and is by default `:at_least(1)`. |
-| `expect_next_loop(steps)` | The same, but comes after the expectation or loop that was added last. |
-| `rounds_begun(id)` | How many rounds that step's loop has begun. It stops the test if the id isn't a step of this mock. |
-| `log[n].round` | A call's round, from 1, or none if no step took it. `calls_to` gives a step's calls of all rounds. |
+| `Step(pattern, replies)` | This is one expectation of a loop. It also takes `ending:`, and `times:`, which is for each round and by default `:exactly(1)`. Its replies run on from round to round. |
+| `expect_loop(steps)` | This adds a loop, whole or not at all, and returns its steps' ids. It also takes `after:`, and `rounds:`, which has the same five forms as `times:` and is by default `:at_least(1)`. |
+| `expect_next_loop(steps)` | This does the same, but comes after the expectation or loop that was added last. |
+| `rounds_begun(id)` | This says how many rounds that step's loop has begun. It stops the test if the id isn't a step of this mock. |
+| `log[n].round` | This is a call's round, from 1, or none if no step took it. `calls_to` gives a step's calls of all rounds. |
 
-- **Rounds.** The first step has to need a call, and loops don't nest. Within a round, the steps are
-  a sequence, and the round is finished once each has its least number of calls. A call to the first
+- **The first step has to need a call,** and loops don't nest. Within a round, the steps are a
+  sequence, and the round is finished once each has its least number of calls. A call to the first
   step stays in the latest round if that step is still open there. Otherwise it begins a new round,
   provided that none is unfinished and the count allows another.
-- **Being met.** A loop is met when it has its least number of rounds, and none is unfinished. One
-  that isn't met is one problem: `too_few_calls` for the first step that's short in its unfinished
-  round, or else `too_few_rounds`. Waiting for it is waiting for that step, or else for its first.
-- **Order.** To come after any step is to come after its whole loop. What follows a loop waits until
-  it's met, and once that takes a call, the loop takes no more. Order carries through a loop that's
+- **A loop is met** when it has its least number of rounds, and none is unfinished. One that isn't
+  met is one problem: `too_few_calls` for the first step that's short in its unfinished round, or
+  else `too_few_rounds`. Waiting for it is waiting for that step, or else for its first.
+- **To come after any step is to come after its whole loop.** What follows a loop waits until it's
+  met, and once that takes a call, the loop takes no more. Order carries through a loop that's
   skipped.
 
-**A loop with rounds left takes a call that a later expectation also matches,** since the first
-open expectation takes a call. After a loop of "charge" and "sleep", a last "charge" begins another
-round, and never reaches an expectation of its own. Give such a loop an exact count of rounds, or
-make its "sleep" optional and leave the last expectation out.
-
-### Ids
+## Ids
 
 A mock takes an id as its own exactly when it holds, at that id's position, a pattern that prints
 the same as the one that the id was given for. Any other id is a `SetupError` in an `after` or in
 `add_replies`, and stops the test if it's given to `calls_to`. A copy of a mock accepts the ids from
 before it was copied, and the ids in `log` and `problems` equal those that setup returned.
 
-A plain value has no identity, so there's a limit: two mocks with the same printed pattern at the
-same position can't be told apart, and each accepts the other's id for it.
-
-A mock or an id can't be a `const`. To use one setup in several tests, build it in a function.
-
-### What's printed
+## What's printed
 
 Reports and ids see only what's printed, and never reveal what a value hides. **A `Url` prints
 without its path and query.** So a report shows posts to /charge and /refund alike, and a mock that
@@ -260,25 +372,7 @@ these characters, which are hard to see: U+007F to U+00A0, U+00AD, U+2000 to U+2
 U+202F, U+205F to U+206F, U+3000 and U+FEFF. So "1 000" with a no-break space is `"1\u{a0}000"`.
 **Other characters may still look alike,** such as a Latin and a Cyrillic "a".
 
-### The matching rule
-
-1. If a forbidden pattern matches the call, it's unexpected.
-2. Otherwise, if any expectations match, the call goes to the first of them that's *open*, in the
-   order that they were added. If none is open, it's unexpected, and no stub answers it.
-3. Otherwise it goes to the first open stub that matches. If there's none, it's unexpected.
-
-An expectation is open if it has room for another call, all that come before it have had their
-least number of calls, and nothing that comes after it has taken a call. A stub is always open,
-unless you name it in an `after`. A step is judged on its loop's latest round, and a first step is
-also open if it can begin another.
-
-The rule is applied once, as the call arrives, so add narrow patterns before broad ones. An
-unexpected call is logged, and uses up no reply.
-
-A call looks at every expectation. A million calls to ten stubs take about 0.1 s, and a sequence of
-10,000 steps about 0.4 s. A call in a loop's 250,000th round costs no more than one in its first.
-
-### Long reports
+## Long reports
 
 A call with more than five reasons is given at most two: that of the last-added expectation that's
 full or too late, and that of the first-added with any other reason. In a sequence, those are the
@@ -299,21 +393,6 @@ call is listed. So one repeated call in a sequence of 200 steps gives this, and 
 A call's failure ends with what the mock is waiting for: each expectation or loop that isn't met,
 and isn't itself waiting for another. Of more than five, it names the five that were added first,
 and ends `and is waiting for N more`. A loop counts as one, and the report lists them all.
-
-## Spies
-
-A `Spy` needs no patterns. It runs the real function, passes on its reply or failure, and records
-the call. To add counts or an order, use a mock with `ending: :pass_on`.
-
-```stet
-import me/doubles { Spy }
-
-test "each word is measured once" {
-  var spy = Spy<Text, Int>.new()
-  expect spy.call("tea", word => word.size) == 3
-  expect spy.calls() == ["tea"] and spy.log[0].observed == :returned(3)
-}
-```
 
 ## What's proved
 
