@@ -396,6 +396,13 @@ and ends `and is waiting for N more`. A loop counts as one, and the report lists
 
 ## What's proved
 
+In short, it's proved that a mock holds just what you set up, that each call goes where the matching
+rule says and gets the right reply, and that a mock verifies exactly when it should. It's also
+proved that a spy passes each call on once. The words of reports and errors, the speed and the
+ready-made predicates are only tested.
+
+### The proofs in full
+
 - Each setup call adds just what you asked for: its pattern, replies, count, ending and order, with
   the defaults above, and for a loop, each of its steps and its count of rounds. `expect_next` and
   `expect_next_loop` come after the expectation or loop that was added last, even if that's optional
@@ -424,8 +431,8 @@ and ends `and is waiting for N more`. A loop counts as one, and the report lists
 - No expectation ever takes too many calls (for a step, in one round), or one that's too early or
   too late.
 - A stub, an expectation or a step gives its replies in order, and skips none, even of those that
-  are added later. After the last, it does what its ending says. One case, the first in the list
-  below, is only tested.
+  are added later. After the last, it does what its ending says. While it has a reply left, neither
+  `call` nor `call_through` passes its call on, or refuses it for lack of a real function.
 - A spy runs the real function once for each call, and a mock once for each call that it passes on.
   Both return its reply or its failure unchanged.
 - `problems` has each unexpected call, each loop that isn't met and each other expectation that's
@@ -437,26 +444,23 @@ and ends `and is waiting for N more`. A loop counts as one, and the report lists
   unless your own code does, you give `calls_to` an id that isn't the mock's own, or you give
   `rounds_begun` one that isn't one of its steps.
 
-The generic code is proved with Int for calls, replies and patterns, and with closures that stand for
-any `matches` and any real function (proved.stet).
+The generic code is proved with Int for calls, replies and patterns, and with closures that stand
+for any `matches` and any real function (proved.stet).
 
-These are only tested:
+### What's only tested
 
-- That plain `call` gets a reply that was added after the script had passed calls on. The proofs
-  rule out a wrong reply there, but not a refusal for lack of a real function. For `call_through`,
-  they rule out both.
-- The words of a setup error.
-- The words of a report and of a failure: that they spell out what was picked and count the rest,
-  name or count all that the mock is waiting for, quote text, escape what's hard to see, and keep
-  an address's path and query hidden.
-- That whatever a call is told to wait for could really come next.
-- The order of problems and of reasons, and which reason is given when several are true. Picking the
-  first-added and the last-added reason relies on that order.
-- Which error a loop gets when it has several mistakes.
-- That a late round costs no more than an early one, and that a thousand failures among a thousand
-  long patterns take seconds at most.
-- How a pattern is printed for its id, so that different texts give different ids.
-- The predicates in `args`, and `equal`.
+- The words of a setup error are only tested, and so is which error a loop gets when it has several
+  mistakes.
+- So are the words of a report and of a failure. The tests check that they spell out what was picked
+  and count the rest, name or count all that the mock is waiting for, quote text, escape what's hard
+  to see, and keep an address's path and query hidden.
+- Tests check that whatever a call is told to wait for could really come next.
+- Tests check the order of problems and of reasons, and which reason is given when several are true.
+  Picking the first-added and the last-added reason relies on that order.
+- Tests check that a late round costs no more than an early one, and that a thousand failures among
+  a thousand long patterns take seconds at most.
+- Tests check how a pattern is printed for its id, so that different texts give different ids.
+- The predicates in `args` are only tested, and so is `equal`.
 
 A slow model (tests/model/) is compared with the mock on generated setups, calls and added
 replies, down to the whole text of each report and each unexpected call's failure. The ids that are
