@@ -28,45 +28,38 @@ None.
 11. No report, failure or id reveals what a value hides when it prints.
 
 ## Other rules
-- A call edits the mock that it's given, and the edit stays when the call fails. No call returns a
-  pair. To keep the mock as it was, copy it first.
+- A call edits the mock that it's given, and doesn't return a pair. To keep the mock as it was, copy
+  it first.
 - A call's failure means that it was unexpected. An error that the dependency itself gives, such as
   a declined card, is one of the cases of the test's reply type.
-- An `after` may name a stub or a forbidden pattern, and doesn't wait for a call to it. The stub
-  closes once the later expectation has begun, but another stub that matches may then answer, so
-  rule 4 is about expectations. To make such a call unexpected, use `expect_calls` with
-  `times: :any_number` in place of the first stub.
-- `Value` has no predicates for bytes or optionals. Such an argument goes in a `data` record.
-- Stubs, expectations and forbidden patterns can be added after calls have begun. They apply only to
-  later calls.
-- `expect_calls` with no replies and no `times:` wants no calls. Like `:exactly(0)`, it keeps stubs
-  from answering, but unlike `forbid` it leaves a call to another expectation that matches.
-- A script starts over only when a call needs it to. So one that has just given its last reply, in
-  any pass, goes on to the replies that are added then.
 - A call that's passed on counts even if the real function fails. The log says that it failed, and
   doesn't keep the failure.
-- A setup call that fails changes nothing. An error about the count or the replies comes before one
-  about an id, and of several bad ids, the error names the first in `after`.
-- Of several mistakes in a loop, the error is for the first of these: a step's count or replies,
-  step by step; a first step that needs no call; the count of rounds; an id. A step needs a reply
-  even if its loop allows no rounds.
-- A step with `times: :whole_script` wants one call in every round for each reply that it was set up
-  with.
+- An `after` may name a forbidden pattern, as it may a stub, and doesn't wait for a call to it. Once
+  a stub has been closed by a later expectation, another stub that matches may answer, so rule 4 is
+  about expectations. To make such a call unexpected, use `expect_calls` with `times: :any_number`
+  in place of the first stub.
+- Stubs, expectations and forbidden patterns can be added after calls have begun. They apply only to
+  later calls.
+- An expectation that wants no calls keeps stubs from answering, but unlike `forbid` it leaves a
+  call to another expectation that matches.
+- A script starts over only when a call needs it to. So one that has just given its last reply, in
+  any pass, goes on to the replies that are added then.
+- A step needs a reply even if its loop allows no rounds. With `times: :whole_script`, it wants one
+  call in every round for each reply that it was set up with.
+- Of several mistakes in a setup, the error is for the first of these: a count or the replies, step
+  by step in a loop; a first step that needs no call; the count of rounds; an id.
 - Ids compare patterns as a report prints them, but before it escapes what's hard to see. Two Sets
   that are equal, but in different orders, give different ids, and the mocks that hold them aren't
   equal.
-- An unexpected call gets one reason from each expectation of the strictest kind that matched it.
-  Being forbidden comes before being full, and that before being out of order. If the rule did pick
-  an expectation, and there was no real function to pass the call to, that's the only reason given.
-- Every step of a loop that allows no rounds gives that as its reason, whatever else is true.
-- A step of any other loop that was skipped is too late once something after the loop has taken a
-  call. It isn't told to wait for the first step, which can no longer come.
-- A loop that's short of rounds and also has an unfinished one is reported for the unfinished round.
+- Of the reasons that an expectation could give, being forbidden comes before being full, and that
+  before being out of order. Every step of a loop that allows no rounds gives that as its reason,
+  whatever else is true.
+- A call that's too early is told of an expectation that isn't itself waiting. A step of a loop that
+  allows rounds, but was skipped, is too late once something after the loop has taken a call. It
+  isn't told to wait for the first step, which can no longer come.
 - The two reasons in a shortened explanation come in the order that their expectations were added.
   The line that counts waiting expectations comes after the last expectation that's listed.
-- A call that's too early is told of an expectation that isn't itself waiting.
-- Reports number calls and expectations from 1. `Id.index` and a problem's index start at 0. Rounds
-  start at 1, in reports and as data.
+- Reports number calls, expectations and rounds from 1. `Id.index` and a problem's index start at 0.
 - A call or a pattern that's text or a Char is quoted and escaped, as it would be inside a variant.
   A type with its own `Shown` text is printed as it chooses, line breaks included, apart from the
   characters that README.md says are escaped. Its backslashes aren't doubled, and what it has
