@@ -2,11 +2,9 @@
 // same code whatever the test's types are.
 
 import ./ids { Id, id_at, is_own }
-import ./loops {
-  are_loops_whole, end_of, first_of, is_first_short, is_first_step, last_of, short_step,
-}
+import ./loops { are_loops_whole, first_of, is_first_short, is_first_step, last_of, short_step }
 import ./order { is_overtaken, is_ready, points_backward }
-import ./tally { Tally, are_within_counts, needed_for, is_short_of_calls }
+import ./tally { Tally, are_within_counts, is_short_of_calls, needed_for }
 
 // Of the expectations that match a call, only those of the strictest kind are considered. Otherwise
 // a broad stub would hide a call that's forbidden, or one too many.
